@@ -1,0 +1,50 @@
+// Tells which document a scan is a page of, from its name alone.
+import unicode
+import ./alphabet { folded, is_gap }
+
+// With `marked`, a page number has to follow a page word. With `bare`, it may also stand alone.
+pub type PageNumbers = marked | bare
+
+const page_words: List<Text> = ["p", "pg", "page", "bls", "síða"]
+const max_extension_size = 5
+
+// Returns the name without its extension and its page number, in folded form.
+pub fn title(name: Str, page_numbers: PageNumbers) -> Text {
+  whole = folded(name)
+  stem = without_end_gap(without_extension(whole))
+  before_number = without_number(stem) else return stem
+  for word in page_words {
+    if before_number.strip_suffix(word) is some(rest) and not ends_with_letter(rest) {
+      return without_end_gap(rest)
+    }
+  }
+
+  match page_numbers {
+    :marked => stem
+    :bare => before_number
+  }
+}
+
+// An extension starts with a letter, so that "bls.3" keeps its number. Nor is "p3" one.
+fn without_extension(name: Str) -> Str {
+  (stem, some(extension)) = name.cut_last('.') else return name
+  is_extension = extension.size <= max_extension_size
+    and extension.get(0) is some('a'..='z')
+    and extension.bytes.all(b => b.is_letter() or b.is_digit())
+    and not (without_number(extension) is some(word) and page_words.has(word))
+  if is_extension { stem } else { name }
+}
+
+// Returns what precedes a final number, which may have a letter after it, as "12v" has for the back
+// of leaf 12. Returns none if there's no such number.
+fn without_number(stem: Str) -> Str? {
+  numbered = if stem.bytes.last() is some('a'..='z') { stem[..stem.size - 1] } else { stem }
+  (rest, digits) = unicode.split_suffix_where(numbered, c => c.is_digit())
+  if digits.is_empty() { none } else { without_end_gap(rest) }
+}
+
+fn without_end_gap(text: Str) -> Str { unicode.split_suffix_where(text, is_gap).0 }
+
+fn ends_with_letter(text: Str) -> Bool {
+  not unicode.split_suffix_where(text, unicode.is_letter).1.is_empty()
+}
