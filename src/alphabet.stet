@@ -94,3 +94,41 @@ pub fn cut_between(left: [u8], right: [u8]) -> [u8] {
   while end < right.size and (right[end - 1] == gap or right[end] > wide_lead) { end += 1 }
   right[..end]
 }
+
+// Returns a key's symbols as characters, with a space for each gap.
+pub fn Alphabet.spell(self, key: [u8]) -> List<Char> {
+  var ranks = List<Int>()
+  for byte in key {
+    if byte <= wide_lead {
+      ranks.push(if byte == wide_lead { 0 } else { Int(byte) })
+    } else {
+      edit rank = ranks[ranks.size - 1]
+      rank = rank * 0x80 + (byte - 0x80)
+    }
+  }
+
+  ranks.map(
+    rank => @ranked.get(rank)
+      else Char.of(u32(rank - @ranked.size))
+      else panic("the key was made by this alphabet")
+  )
+}
+
+// Returns the symbol that comes just before `c`, which mustn't be the gap.
+pub fn Alphabet.before(self, c: Char) -> Char {
+  if @ranks.get(c) is some(rank) { return @ranked[rank - 1] }
+  for code in reverse 0..Int(c) {
+    other = Char.of(u32(code)) else continue
+    if unicode.fold_char(other) == other and not is_gap(other) and not @ranks.has(other) {
+      return other
+    }
+  }
+
+  @last_letter()
+}
+
+pub fn Alphabet.first_letter(self) -> Char { @ranked[@ranked.size - @letters.char_count()] }
+
+pub fn Alphabet.last_letter(self) -> Char { @ranked[@ranked.size - 1] }
+
+pub fn Alphabet.has(self, c: Char) -> Bool { @ranks.has(c) }
