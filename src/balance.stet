@@ -1,6 +1,6 @@
 // Decides where ranges split and join, and how many levels there are.
 import ./alphabet { Key, cut_between }
-import ./layout { Layout, Level, Range }
+import ./layout { Layout, Level }
 
 // The most scans, or ranges, that one folder should hold. With 1, no number of levels would do.
 pub type Limit = Int where it >= 2, "must be at least 2"
@@ -16,6 +16,8 @@ data Item { key: [u8], cut: [u8], size: Int }
 pub fn balanced(take layout: Layout, documents: [Document], limit: Limit) -> Layout {
   var levels = take layout.levels
   loop {
+    // Joins go first, since they may leave nothing to split.
+    while join_thin(edit levels, documents, limit) {}
     if not split_lowest(edit levels, documents, limit) { return Layout { levels } }
   }
 }
@@ -106,4 +108,64 @@ fn best_cut(items: [Item]) -> Size {
   }
 
   best
+}
+
+// What decides whether a range is thin. One that has only empty ranges in it has no scans.
+data Load { entries: Int, has_scans: Bool }
+
+fn are_thin(left: Load, right: Load, limit: Limit) -> Bool {
+  // A join never crowds scans together.
+  claim if result and left.has_scans and right.has_scans { left.entries + right.entries <= limit }
+
+  not left.has_scans or not right.has_scans or left.entries + right.entries <= limit - limit / 3
+}
+
+// Joins thin neighbors on each level, and drops a top level that has a single range. Returns false
+// if there was nothing to do. Joined ranges bring their children together, so it starts at the top.
+fn join_thin(edit levels: List<Level>, documents: [Document], limit: Limit) -> Bool {
+  var has_changed = false
+  for at in reverse 0..levels.size {
+    above = levels.get(at + 1) else Level.whole()
+    new_level = join(levels[at], above, loads_at(at, levels, documents), limit)
+    if new_level.size() < levels[at].size() {
+      levels[at] = new_level
+      has_changed = true
+    }
+  }
+
+  if levels.size == 1 or levels[levels.size - 1].size() > 1 { return has_changed }
+  _ = levels.pop()
+  true
+}
+
+fn loads_at(level: Size, levels: [Level], documents: [Document]) -> List<Load> {
+  items = items_at(level, levels, documents)
+  var loads = List<Load>()
+  for index, group in by_range(levels[level], items) {
+    start = levels[level].starts[index]
+    next = documents.get(documents.partition_point(document => document.key < start))
+    has_scans = next is some(document) and levels[level].locate(document.key) == index
+    loads.push(Load { entries: entry_count(group), has_scans })
+  }
+
+  loads
+}
+
+// Only neighbors in the same folder are joined, so the level above keeps its ranges.
+fn join(level: Level, above: Level, loads: [Load], limit: Limit) -> Level {
+  var starts: List<Key> = [level.starts[0]], joined = loads[0]
+  for index in 1..level.size() {
+    (start, load) = (level.starts[index], loads[index])
+    if are_thin(joined, load, limit) and not above.has_start(start) {
+      joined = Load {
+        entries: joined.entries + load.entries,
+        has_scans: joined.has_scans or load.has_scans,
+      }
+    } else {
+      starts.push(start)
+      joined = load
+    }
+  }
+
+  Level { starts }
 }

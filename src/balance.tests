@@ -1,5 +1,5 @@
 import ./labels
-import ./layout { Place }
+import ./layout { Place, Range }
 import ./samples { icelandic }
 
 // Each name is a page, so a name that's repeated is a document with several.
@@ -35,4 +35,111 @@ test "a document that exceeds the limit has a folder to itself" {
 test "a level is added when the top is crowded" {
   expect shelves(filed("A B D E F G H I", 2))
     == ["A – É/A – C", "A – É/D – É", "F – Ö/F – G", "F – Ö/H – Ö"]
+}
+
+test "neighbors are joined when they fill two thirds of the limit, and not before" {
+  layout = filed("A B D E F G H", 6)
+  expect shelves(layout) == ["A – Ð", "E – Ö"]
+  expect balanced(layout, words("A B D E F"), 6) == layout
+  expect shelves(balanced(layout, words("A B E F"), 6)) == ["A – Ö"]
+}
+
+test "an empty range joins even a full neighbor, under another parent" {
+  layout = filed("A B D E F G H I", 2)
+  expect shelves(balanced(layout, words("F G H I"), 2)) == ["A – G", "H – Ö"]
+  expect balanced(layout, [], 2) == Layout.single()
+}
+
+// The model below works from the rules in NOTES.md, by looking at every name for every range.
+
+fn is_in(range: Range, key: [u8]) -> Bool {
+  key >= range.start and not (range.end is some(end) and key >= end)
+}
+
+fn all_ranges(level: Level) -> List<Range> { List.filled_by(level.size(), at => level.range(at)) }
+
+fn entries_in(range: Range, level: Size, layout: Layout, documents: [Document]) -> Int {
+  if level > 0 {
+    return layout.levels[level - 1].starts.count(start => is_in(range, start))
+  }
+
+  documents.filter(document => is_in(range, document.key)).sum(document => document.pages)
+}
+
+fn expect_settled(layout: Layout, documents: [Document], limit: Limit) {
+  top = layout.levels[layout.depth() - 1]
+  expect top.size() <= limit and (top.size() > 1 or layout.depth() == 1)
+  for level in 0..layout.depth() {
+    ranges = all_ranges(layout.levels[level])
+    for index, range in ranges {
+      entries = entries_in(range, level, layout, documents)
+      inside = documents.count(document => is_in(range, document.key))
+      expect entries <= limit or (level == 0 and inside == 1)
+      expect inside > 0 or documents.is_empty()
+      if index > 0
+          and layout.parent(Place { level, index })
+            == layout.parent(Place { level, index: index - 1 }) {
+        together = entries + entries_in(ranges[index - 1], level, layout, documents)
+        expect together > (2 * limit).ceil_div(3)
+      }
+    }
+  }
+}
+
+type SmallLimit = Int where 2 <= it <= 7
+
+type Change =
+  | add(number: u8, pages: SmallLimit)
+  | add_run(from: u8)
+  | remove_run(from: u8, size: u8)
+
+test "every batch of changes leaves a settled layout" (limit: SmallLimit, changes: List<Change>) {
+  var layout = Layout.single(), numbers = List<Int>()
+  for change in changes.first_items(12) {
+    match change {
+      :add(number, pages) => numbers.grow_by(pages, Int(number))
+      :add_run(from) => for step in 0..20 { numbers.push(Int(from) + 3 * step) }
+      :remove_run(from, size) => numbers.retain(number => not (from <= number <= Int(from) + size))
+    }
+
+    documents = documents_of(numbers.map(number => number.zero_pad(3)))
+    layout = balanced(layout, documents, limit)
+    expect_settled(layout, documents, limit)
+    expect balanced(layout, documents, limit) == layout
+  }
+}
+
+test "a new scan changes only the ranges that hold it, and their neighbors" (
+  limit: SmallLimit,
+  numbers: List<u8>,
+) {
+  var layout = Layout.single(), names = List<Text>()
+  for number in numbers {
+    names.push("{number}")
+    (key, documents) = (icelandic().key("{number}"), documents_of(names))
+    after = balanced(layout, documents, limit)
+    home = layout.range(layout.home(key))
+    if entries_in(home, 0, layout, documents) <= limit { expect after == layout }
+    for level in 0..min(layout.depth(), after.depth()) {
+      kept = all_ranges(after.levels[level])
+      for index, range in all_ranges(layout.levels[level]) {
+        if (index - layout.levels[level].locate(key)).abs() > 1 { expect kept.has(range) }
+      }
+    }
+
+    layout = after
+  }
+}
+
+test "scans that arrive in order don't make the archive deep" {
+  (limit, is_ascending) = (each(2, 3, 4), each(true, false))
+  var layout = Layout.single(), documents = List<Document>()
+  alphabet = icelandic()
+  for step in 0..256 {
+    key = alphabet.key((if is_ascending { step } else { 999 - step }).zero_pad(3))
+    documents.insert(if is_ascending { step } else { 0 }, Document { key, pages: 1 })
+    layout = balanced(layout, documents, limit)
+  }
+
+  expect layout.depth() <= 12
 }
