@@ -1,35 +1,31 @@
 import system
 import ./alphabet { cut_between }
 import ./layout { Level }
-import ./samples { icelandic }
-
-fn level(starts: [Text]) -> Level {
-  Level { starts: starts.map(start => icelandic().key(start)) }
-}
+import ./samples { icelandic, layout_of, level_of }
 
 fn labels_of(ranges: Level) -> List<Text> {
   List.filled_by(ranges.size(), index => label(icelandic(), ranges.range(index)))
 }
 
-expect labels_of(level([""])) == ["A – Ö"]
+expect labels_of(level_of([""])) == ["A – Ö"]
 
 test "a label ends just before the next one begins, in the archive's alphabet" {
-  expect labels_of(level(["", "Á", "Bj", "Jón G", "Jón H", "Þ"]))
+  expect labels_of(level_of(["", "Á", "Bj", "Jón G", "Jón H", "Þ"]))
     == ["A", "Á – Bí", "Bj – Jón F", "Jón G", "Jón H – Z", "Þ – Ö"]
 }
 
 test "ranges outside the alphabet have labels too" {
-  expect labels_of(level(["", "18", "A", "B0", "Å", "И"]))
+  expect labels_of(level_of(["", "18", "A", "B0", "Å", "И"]))
     == ["# – 17", "18 – 9", "A – B_", "B0 – Ä", "Å – З", "И – …"]
 }
 
 test "a name that isn't UTF-8 gets a label that is" {
-  expect labels_of(level(["", system.decode_file_name(['J', 0xf3])]))
+  expect labels_of(level_of(["", system.decode_file_name(['J', 0xf3])]))
     == ["A – J[10fef2]", "J[10fef3] – Ö"]
 }
 
 test "a path has a label for each level" {
-  layout = Layout { levels: [level(["", "D", "K", "S"]), level(["", "K"])] }
+  layout = layout_of([["", "D", "K", "S"], ["", "K"]])
   expect path(icelandic(), layout, layout.home(icelandic().key("Guðrún"))) == "A – J/D – J"
 }
 
@@ -48,6 +44,6 @@ test "neighbors' labels are distinct, visible file names" (names: List<Text>, sh
 
 test "long names that differ only in the middle get different labels" {
   long = "x".repeat(70)
-  texts = labels_of(level(["", "{long}a{long}", "{long}b{long}", "{long}c{long}"]))
+  texts = labels_of(level_of(["", "{long}a{long}", "{long}b{long}", "{long}c{long}"]))
   expect Set.of(texts).size == 4 and texts.all(text => text.contains("…"))
 }
