@@ -76,3 +76,23 @@ pub fn path(alphabet: Alphabet, layout: Layout, folder: Place?) -> Text {
 pub fn join(folder: Str, name: Str) -> Text {
   if folder.is_empty() { name } else { "{folder}/{name}" }
 }
+
+// Returns the path of every folder, by level and index.
+pub fn all_paths(alphabet: Alphabet, layout: Layout) -> List<List<Text>> {
+  var paths = List.filled(layout.depth(), List<Text>())
+  for level in reverse 0..layout.depth() {
+    for index in 0..layout.levels[level].size() {
+      place = Place { level, index }
+      above = if layout.parent(place) is some(parent) { paths[level + 1][parent.index] } else { "" }
+      paths[level].push(join(above, label(alphabet, layout.range(place))))
+    }
+  }
+
+  paths
+}
+
+// Returns the folder that a path is in, which is "" for the top of the archive.
+pub fn parent(path: Str) -> Str {
+  (folder, name) = path.cut_last('/')
+  if name is none { "" } else { folder }
+}

@@ -1,0 +1,132 @@
+// Works out the steps that turn one layout's folders into another's.
+//
+// The steps come in stages. Those of one stage can be done in any order, and done again after a
+// crash, because none of them moves anything to a path that was in use when the stage began.
+import ./alphabet { Alphabet }
+import ./labels { join }
+import ./layout { Layout, Place }
+import ./reuse { Reuse }
+import ./scans { Scan }
+
+// Paths are relative to the top of the archive, and are those that hold during the step's stage.
+pub type Step =
+  | make_folder(Text)
+  | move_scans(from: Text, to: Text, names: List<Text>)
+  | move_folder(from: Text, to: Text)
+  | drop_folder(Text)
+
+pub type Stage = List<Step>
+
+// Where the new folders come from, and what has to be done with them.
+type Folders {
+  made: Stage = [],         // from the top down
+  moved: List<Stage>,       // by level
+  relabeled: List<Stage>,   // by level, for folders whose path isn't free when they arrive
+  paths: List<List<Text>>,  // by level and index, where each one is until its level is moved
+}
+
+// Returns the stages after which the folders are those of `after`, and each scan is in its home.
+// New folders are made first, then scans move, and then folders do, from the lowest level up.
+pub fn stages(
+  alphabet: Alphabet,
+  before: Layout,
+  after: Layout,
+  scans: [Scan],
+  unread: [Size],
+) -> List<Stage> {
+  reuse = Reuse.choose(before, after, scans, unread)
+  old_paths = labels.all_paths(alphabet, before)
+  var taken = Set<Text>()
+  for level in old_paths { taken.extend(level) }
+  for scan in scans {
+    if scan.folder?.level != 0 { taken.add(join(path_of(old_paths, scan.folder), scan.name)) }
+  }
+
+  folders = place_folders(alphabet, after, reuse, old_paths, taken)
+  var all: List<Stage> = [folders.made, scan_moves(scans, after, old_paths, folders.paths)]
+  top = after.depth() - 1
+  for level in 0..max(before.depth(), after.depth()) {
+    all.push((folders.moved.get(level) else []) + drops(level, old_paths, reuse))
+    if level < top { all.push(folders.relabeled[level]) }
+  }
+
+  // A folder at the top may be waiting for the path of one on a level that's dropped.
+  all.push(folders.relabeled[top])
+  all.filter(stage => not stage.is_empty())
+}
+
+fn path_of(paths: [List<Text>], folder: Place?) -> Str {
+  if folder is some(place) { paths[place.level][place.index] } else { "" }
+}
+
+fn place_folders(
+  alphabet: Alphabet,
+  after: Layout,
+  reuse: Reuse,
+  old_paths: [List<Text>],
+  taken: Set<Text>,
+) -> Folders {
+  var folders = Folders {
+    moved: List.filled(after.depth(), Stage()),
+    relabeled: List.filled(after.depth(), Stage()),
+    paths: List.filled(after.depth(), List<Text>()),
+  }
+
+  for level in reverse 0..after.depth() {
+    for index in 0..after.levels[level].size() {
+      place = Place { level, index }
+      label = labels.label(alphabet, after.range(place))
+      target = join(path_of(folders.paths, after.parent(place)), label)
+      old_path = reuse.source(place).map(source => path_of(old_paths, source))
+      folders.place(level, old_path, target, taken)
+    }
+  }
+
+  folders
+}
+
+fn Folders.place(edit self, level: Size, old_path: Str?, target: Str, taken: Set<Text>) {
+  if old_path == target { return @paths[level].push(target) }
+
+  // No label has parentheses, so this path isn't another new folder's.
+  var arrival = copy target
+  while taken.has(arrival) { arrival.add(" (new)") }
+  if arrival != target { @relabeled[level].push(:move_folder(arrival, target)) }
+  if old_path is some(from) {
+    @moved[level].push(:move_folder(from, arrival))
+  } else {
+    @made.push(:make_folder(arrival))
+  }
+
+  @paths[level].push(old_path else arrival)
+}
+
+fn scan_moves(
+  scans: [Scan],
+  after: Layout,
+  old_paths: [List<Text>],
+  new_paths: [List<Text>],
+) -> Stage {
+  var names = Map<(Place?, Place), List<Text>>()
+  for scan in scans {
+    home = after.home(scan.key)
+    if path_of(old_paths, scan.folder) != path_of(new_paths, home) {
+      names.get_or_insert((scan.folder, home), []).push(scan.name)
+    }
+  }
+
+  names.map(((from, to), group) => {
+    Step.move_scans(path_of(old_paths, from), path_of(new_paths, to), group)
+  })
+}
+
+fn drops(level: Size, old_paths: [List<Text>], reuse: Reuse) -> Stage {
+  paths = old_paths.get(level) else return []
+  kept = reuse.kept(level)
+  var steps = Stage()
+  for index, path in paths {
+    if not kept.has(index) { steps.push(:drop_folder(path)) }
+  }
+
+  steps
+}
