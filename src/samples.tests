@@ -1,5 +1,7 @@
 // Values that several modules' tests share.
 import ./alphabet { Alphabet }
+import ./balance { Limit }
+import ./catalog { Catalog }
 import ./layout { Layout, Level }
 import ./scans { Scan }
 
@@ -24,4 +26,8 @@ pub fn filed_scans(layout: Layout, names: Str) -> List<Scan> {
     key = alphabet.key(name)
     Scan { name, folder: layout.home(key), key }
   })
+}
+
+pub fn empty_catalog(limit: Limit) -> Catalog {
+  Catalog { letters: icelandic_letters, page_numbers: :marked, limit, layout: Layout.single() }
 }
