@@ -1,0 +1,133 @@
+// Carries out a rearrangement so that it can be stopped at any moment.
+//
+// The catalog lists the steps before any is taken. A stage is crossed off only once its work is
+// durable, so the next run has just the first one to repeat.
+import io
+import ./archive { Archive }
+import ./catalog { Catalog, Rearrangement }
+import ./labels { join, parent }
+import ./layout { Layout }
+import ./plan { Stage, Step }
+import ./report { Report, notice }
+
+// No label has parentheses.
+const set_aside_folder = "(set aside)"
+
+pub type InTheWay { path: Text }
+
+pub InTheWay is Shown {
+  fn text(self) -> LogLine {
+    "{@path} is in the way of a range, so move it and run `shelves tidy`"
+  }
+}
+
+pub fn rearrange(
+  edit archive: Archive,
+  layout: Layout,
+  take stages: List<Stage>,
+  edit report: Report,
+) {
+  require archive.catalog.unfinished is none
+
+  from = archive.catalog.layout
+  if stages.is_empty() and layout == from { return }
+  archive.save(Catalog { ..archive.catalog, layout, unfinished: Rearrangement { from, stages } })
+  finish(edit archive, edit report)
+}
+
+// Does what's left of the archive's rearrangement, if it has one.
+pub fn finish(edit archive: Archive, edit report: Report) {
+  while archive.catalog.unfinished is some(unfinished) {
+    if unfinished.stages.first() is some(stage) { do_stage(archive.top, stage, edit report) }
+    rest: Rearrangement? = if unfinished.stages.size > 1 {
+      Rearrangement { from: unfinished.from, stages: unfinished.stages[1..] }
+    } else {
+      none
+    }
+
+    archive.save(Catalog { ..archive.catalog, unfinished: rest })
+  }
+}
+
+fn do_stage(top: io.Folder, stage: Stage, edit report: Report) {
+  // A step that an earlier run took may not be durable, so its folders are synced too.
+  var gaining = Set<Text>(), losing = Set<Text>()
+  for step in stage {
+    match step {
+      :make_folder(path) => {
+        make_folder(top, path)
+        gaining.add(parent(path))
+      }
+      :move_scans(from, to, names) => {
+        move_scans(top, from, to, names, edit report)
+        gaining.add(to)
+        losing.add(from)
+      }
+      :move_folder(from, to) => {
+        move_folder(top, from, to, edit report)
+        gaining.add(parent(to))
+        losing.add(parent(from))
+      }
+      :drop_folder(path) => {
+        drop_folder(top, path)
+        losing.add(parent(path))
+      }
+    }
+  }
+
+  top.sync_all(gaining.keys())
+  top.sync_all(losing.difference(gaining).keys())
+}
+
+fn make_folder(top: io.Folder, path: Str) {
+  if top.stat(path) is some(found) and found.kind is not :folder {
+    fail InTheWay { path: top.name_of(path) }
+  }
+
+  top.make_folders(path, durable: false)
+}
+
+// Someone may have removed the folder by hand since the steps were planned.
+fn restore_if_missing(top: io.Folder, folder: Str) {
+  if top.stat(folder) is none { top.make_folders(folder) }
+}
+
+fn move_scans(top: io.Folder, from: Str, to: Str, names: [Text], edit report: Report) {
+  if top.stat(from) is none { return }
+  restore_if_missing(top, to)
+  (source, target) = (top.subfolder(from), top.subfolder(to))
+  for name in names {
+    source.rename_new(name, name, durable: false, into: target) catch e {
+      // A scan that's missing has been moved by an earlier run, or taken away by hand.
+      if e.reason is :missing { continue }
+      if e.reason is not :exists { fail e }
+      report.problem("{source.name_of(name)} stays where it is, as {target.name_of(name)} exists")
+      continue
+    }
+
+    report.scans_moved += 1
+  }
+}
+
+fn move_folder(top: io.Folder, from: Str, to: Str, edit report: Report) {
+  if not top.exists(from) { return }
+  restore_if_missing(top, parent(to))
+  top.rename_new(from, to, durable: false) catch io.Error { reason: :exists, .. } {
+    fail InTheWay { path: top.name_of(to) }
+  }
+
+  report.folders_moved += 1
+}
+
+// If anything else has been put in the folder, it's set aside whole.
+fn drop_folder(top: io.Folder, path: Str) {
+  if top.remove_folder_if_empty(path, durable: false) or not top.exists(path) { return }
+  top.make_folders(set_aside_folder)
+  var number = 1
+  while top.exists(join(set_aside_folder, "{number}")) { number += 1 }
+  aside = join(set_aside_folder, "{number}")
+  top.rename_new(path, aside)
+  notice(
+    "{top.name_of(path)} wasn't empty when its range was joined, and is now {top.name_of(aside)}"
+  )
+}

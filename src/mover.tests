@@ -1,0 +1,61 @@
+import system { FakeDisk }
+import ./archive { is_scan }
+import ./samples { empty_catalog, layout_of }
+
+with Fs, Disk, FileInfo, FileControl = FakeDisk.new()
+
+// Each file holds its first path.
+fn archive_with(paths: [Text]) -> Archive {
+  archive = Archive.create("arc", empty_catalog(4))
+  for path in paths {
+    if not parent(path).is_empty() { archive.top.make_folders(parent(path)) }
+    archive.top.save(path, path)
+  }
+
+  archive
+}
+
+fn files(archive: Archive) -> List<Text> {
+  archive.top.walk(enter: _ => true).filter(entry => is_scan(entry)).map(entry => entry.name)
+}
+
+fn split() -> List<Stage> {
+  [[:make_folder("new")], [:move_scans("old", "new", ["a", "b"])], [:move_folder("old", "kept")]]
+}
+
+test "the stages are done in order, and crossed off" {
+  var archive = archive_with(["old/a", "old/b", "old/c"]), report = Report {}
+  layout = layout_of([["", "C"]])
+  rearrange(edit archive, layout, split(), edit report)
+  expect files(archive) == ["kept/c", "new/a", "new/b"]
+  expect archive.catalog == Catalog { ..empty_catalog(4), layout }
+  expect report == Report { scans_moved: 2, folders_moved: 1 }
+}
+
+test "a scan never replaces another, and one that has gone is passed over" {
+  var archive = archive_with(["old/a", "new/a"]), report = Report {}
+  rearrange(edit archive, Layout.single(), split(), edit report)
+  expect files(archive) == ["kept/a", "new/a"] and report.has_problems
+  expect archive.top.read_text("new/a") == "new/a"
+}
+
+test "something in the way stops the work until it's moved" {
+  obstacle = each("new", "kept")
+  var archive = archive_with(["old/a", "old/c", obstacle]), report = Report {}
+  expect rearrange(edit archive, Layout.single(), split(), edit report) fails InTheWay {
+    path: "arc/{obstacle}",
+  }
+
+  archive.top.rename(obstacle, "other")
+  finish(edit archive, edit report)
+  expect files(archive) == ["kept/c", "new/a", "other"] and archive.catalog.unfinished is none
+}
+
+test "a dropped folder that isn't empty is set aside" {
+  var archive = archive_with(["x/note", "y/note"]), report = Report {}
+  archive.top.make_folders("z")
+  stage: Stage = [:drop_folder("x"), :drop_folder("y"), :drop_folder("z")]
+  rearrange(edit archive, Layout.single(), [stage], edit report)
+  expect files(archive) == ["(set aside)/1/note", "(set aside)/2/note"]
+  expect archive.top.list_names() == ["(set aside)", ".shelves"]
+}

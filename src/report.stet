@@ -1,0 +1,16 @@
+// What a run has done, and what it has to tell the person who started it.
+import io
+
+pub data Report {
+  scans_moved: Int = 0,    // from one of the archive's folders to another
+  folders_moved: Int = 0,  // or just relabeled
+  has_problems: Bool = false,
+}
+
+// Reports something that was asked for and couldn't be done. The run goes on with the rest.
+pub fn Report.problem(edit self, message: Str) {
+  @has_problems = true
+  notice(message)
+}
+
+pub fn notice(message: Str) { io.print_error("shelves: {message}") }
