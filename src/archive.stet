@@ -88,6 +88,10 @@ pub fn Archive.path(self, folder: Place?) -> Text {
   labels.path(@alphabet, @catalog.layout, folder)
 }
 
+pub fn Archive.label(self, place: Place) -> Text {
+  labels.label(@alphabet, @catalog.layout.range(place))
+}
+
 // Hidden files, such as the catalog and the parts of unfinished copies, aren't scans.
 pub fn is_hidden(name: Str) -> Bool { name.starts_with(".") }
 

@@ -95,7 +95,12 @@ fn restore_if_missing(top: io.Folder, folder: Str) {
 fn move_scans(top: io.Folder, from: Str, to: Str, names: [Text], edit report: Report) {
   if top.stat(from) is none { return }
   restore_if_missing(top, to)
-  (source, target) = (top.subfolder(from), top.subfolder(to))
+  target = top.subfolder(to)
+  if from.is_empty() { return move_names(top, target, names, edit report) }
+  move_names(top.subfolder(from), target, names, edit report)
+}
+
+fn move_names(source: io.Folder, target: io.Folder, names: [Text], edit report: Report) {
   for name in names {
     source.rename_new(name, name, durable: false, into: target) catch e {
       // A scan that's missing has been moved by an earlier run, or taken away by hand.

@@ -14,3 +14,7 @@ pub fn Report.problem(edit self, message: Str) {
 }
 
 pub fn notice(message: Str) { io.print_error("shelves: {message}") }
+
+pub fn Report.summary(self) -> Text {
+  "Moved {@scans_moved.with_noun("scan", "scans")} and {@folders_moved.with_noun("folder", "folders")}."
+}

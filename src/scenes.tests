@@ -1,0 +1,33 @@
+// Helpers for tests that run the real main on a simulated machine, where the archive is arc/.
+import server/scenarios { CommandResult, main_host, run_command, write_file }
+import ./samples { icelandic_letters }
+
+// Writes a file for each word. Each one holds its own name.
+pub fn put(folder: Str, names: Str) {
+  for name in names.words() { write_file("{folder}/{name}", name) }
+}
+
+pub fn init_command(limit: Int) -> Text {
+  "init arc --alphabet {icelandic_letters} --limit {limit}"
+}
+
+// Runs a command that should have nothing to complain of, and returns what it prints.
+pub fn run_ok(command: Str) -> Text {
+  result = run_command(command)
+  expect result.stderr == "" and result.exit_code == 0
+  result.stdout
+}
+
+pub fn start_archive(limit: Int, names: Str) {
+  put("arc", names)
+  _ = run_ok(init_command(limit))
+}
+
+// Returns the paths of the archive's files, apart from hidden ones, in the order of their bytes.
+pub fn files() -> List<Text> {
+  paths = main_host().edit_disk(disk => disk.files.keys())
+  paths
+    .filter_map(path => path.strip_prefix("arc/").map(rest => copy rest))
+    .filter(path => not path.starts_with(".") and not path.contains("/."))
+    .sorted()
+}

@@ -1,0 +1,123 @@
+// Reads the folders that a change is about, and no others, so that it stays quick in a large
+// archive.
+import io
+import ./alphabet { Key }
+import ./archive { Archive, is_hidden, is_scan }
+import ./balance { Document }
+import ./labels { join }
+import ./layout { Layout, Place }
+import ./report { Report, notice }
+import ./scans { Scan, documents_of }
+
+// The home of each of the scans is among the folders that were read.
+pub type Survey {
+  pub readonly scans: List<Scan> = [],
+  names: Set<Text> = Set(),
+  folders: Set<Place?> = Set(),
+}
+
+pub fn Survey.of(archive: Archive, folders: [Place?], edit report: Report) -> Survey {
+  var survey = Survey {}
+  survey.read(archive, folders, edit report)
+  survey
+}
+
+// Reads these folders, and the homes of any scans in them that belong elsewhere. Folders of scans
+// are read with their neighbors, which they may have to join.
+fn Survey.read(edit self, archive: Archive, folders: [Place?], edit report: Report) {
+  layout = archive.catalog.layout
+  var waiting = Set.of(folders.flat_map(folder => with_neighbors(layout, folder)))
+  var strays = List<Scan>()
+  while not waiting.is_empty() {
+    for folder in replace(edit waiting, Set()) {
+      if @folders.has(folder) { continue }
+      @folders.add(folder)
+      for scan in take scans_in(archive, folder) {
+        home = layout.home(scan.key)
+        if folder == home {
+          @add(scan)
+        } else {
+          waiting.extend(with_neighbors(layout, home))
+          strays.push(scan)
+        }
+      }
+    }
+  }
+
+  // Of two scans with one name, the one that's already at home is the one that counts.
+  for scan in take strays {
+    if @has(scan.name) {
+      path = archive.top.name_of(join(archive.path(scan.folder), scan.name))
+      report.problem("{path} stays where it is, as the archive has another scan of that name")
+    } else {
+      @add(scan)
+    }
+  }
+}
+
+fn Survey.add(edit self, take scan: Scan) {
+  @names.add(scan.name)
+  @scans.push(scan)
+}
+
+pub fn Survey.has(self, name: Str) -> Bool { @names.has(name) }
+
+fn with_neighbors(layout: Layout, folder: Place?) -> List<Place?> {
+  some(Place { level: 0, index }) = folder else return [folder]
+  var places = List<Place?>()
+  for near in max(index - 1, 0)..min(index + 2, layout.levels[0].size()) {
+    places.push(Place { level: 0, index: near })
+  }
+
+  places
+}
+
+fn scans_in(archive: Archive, folder: Place?) -> List<Scan> {
+  path = archive.path(folder)
+  entries = archive.top.list(path) catch io.Error { reason: :missing, .. } {
+    archive.top.make_folders(path)
+    notice("{archive.top.name_of(path)} was missing, and has been made again, empty")
+    return []
+  }
+
+  ranges = Set.of(archive.catalog.layout.children(folder).map(child => archive.label(child)))
+  var scans = List<Scan>()
+  for entry in entries {
+    if is_hidden(entry.name) or ranges.has(entry.name) { continue }
+    if not is_scan(entry) {
+      notice(
+        "{archive.top.name_of(join(path, entry.name))} isn't a scan or a range, and is left alone"
+      )
+    } else if folder is none and archive.top.is_open_for_writing(entry.name) == true {
+      notice("{archive.top.name_of(entry.name)} is still being written, and is left for later")
+    } else {
+      scans.push(Scan { name: entry.name, key: archive.key(entry.name), folder })
+    }
+  }
+
+  scans
+}
+
+// Returns the indexes of the folders of scans that haven't been read.
+pub fn Survey.unread(self, layout: Layout) -> List<Size> {
+  var indexes = List<Size>()
+  for index in 0..layout.levels[0].size() {
+    if not @folders.has(Place { level: 0, index }) { indexes.push(index) }
+  }
+
+  indexes
+}
+
+// Returns the documents that were found, with the pages that are about to arrive. A folder that
+// wasn't read stands as one document that fills it, since such a folder is neither crowded nor
+// thin.
+pub fn Survey.documents(self, archive: Archive, arriving: [Key]) -> List<Document> {
+  layout = archive.catalog.layout
+  var documents = documents_of(@scans.map(scan => scan.key[..]) + arriving.map(key => key[..]))
+  for index in @unread(layout) {
+    documents.push(Document { key: layout.levels[0].starts[index], pages: archive.catalog.limit })
+  }
+
+  documents.sort_by(document => document.key[..])
+  documents
+}
