@@ -96,3 +96,5 @@ pub fn parent(path: Str) -> Str {
   (folder, name) = path.cut_last('/')
   if name is none { "" } else { folder }
 }
+
+pub fn file_name(path: Str) -> Str { path.cut_last('/').1 else path }

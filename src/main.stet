@@ -4,11 +4,15 @@ import ./alphabet { Alphabet }
 import ./balance { Limit }
 import ./filing
 import ./report { Report }
+import ./transfer
 
 // Keeps a large collection of scans in alphabetical range folders.
 type Command =
-  | init(archive: cli.File, Settings)  // make a folder an archive, or change its limit
-  | tidy(archive: cli.File)            // file loose scans, and split and join ranges as needed
+  | init(archive: cli.File, Settings)     // make a folder an archive, or change its limit
+  | add(archive: cli.File, files: Files)  // move files, or all those in folders, into the archive
+  | tidy(archive: cli.File)               // file loose scans, and split and join ranges as needed
+
+type Files = List<cli.File> where it.size > 0
 
 data Settings {
   alphabet: Text,           // the letters, in order
@@ -28,6 +32,7 @@ fn run(command: Command, edit report: Report) {
       settings.limit,
       edit report,
     )
+    :add(folder, files) => transfer.add(folder.path(), files.map(file => file.path()), edit report)
     :tidy(folder) => {
       var archive = filing.open(folder.path(), edit report)
       filing.tidy(edit archive, edit report)

@@ -64,3 +64,55 @@ test "a command that can't be carried out says why, and exits with 2" with scena
     expect files() == ["Ari.tif"]
   })
 }
+
+test "a scan that fits moves nothing else, and a split moves the smaller part" with scenarios {
+  on_machine(() => {
+    start_archive(4, "Ari.tif Bera.tif Lára.tif Már.tif Þóra.tif Örn.tif")
+    expect files()[0] == "A – L/Ari.tif"
+    put("in", "Jón.tif Kári.tif")
+    expect run_ok("add arc in/Jón.tif") == "Added 1 scan. Moved 0 scans and 0 folders.\n"
+    expect run_ok("add arc in/Kári.tif") == "Added 1 scan. Moved 2 scans and 1 folder.\n"
+    expect files() == [
+      "A – Í/Ari.tif",
+      "A – Í/Bera.tif",
+      "J – L/Jón.tif",
+      "J – L/Kári.tif",
+      "J – L/Lára.tif",
+      "M – Ö/Már.tif",
+      "M – Ö/Örn.tif",
+      "M – Ö/Þóra.tif",
+    ]
+    expect read_file("in/Jón.tif") is none
+  })
+}
+
+test "add takes all the files below a folder, on this disk or another" with scenarios {
+  on_machine(() => {
+    start_archive(9, "Ari.tif")
+    box = each("box", "/tmp/box")
+    put(box, "Bera.tif deeper/Dóra.tif .DS_Store .git/config")
+    _ = run_ok("add arc {box}")
+    expect files() == ["A – Ö/Ari.tif", "A – Ö/Bera.tif", "A – Ö/Dóra.tif"]
+    expect read_file("arc/A – Ö/Bera.tif") == "Bera.tif" and read_file("{box}/Bera.tif") is none
+  })
+}
+
+test "add passes over what it can't take, and adds the rest" with scenarios {
+  on_machine(() => {
+    start_archive(9, "Ari.tif")
+    put("in", "Bera.tif .hidden")
+    put("other", "Bera.tif")
+    write_file("in/Ari.tif", "another")
+    expect run_command("add arc in/Ari.tif in/Bera.tif other/Bera.tif in/.hidden in/gone")
+      == CommandResult {
+        exit_code: 1,
+        stdout: "Added 1 scan. Moved 0 scans and 0 folders.\n",
+        stderr: "shelves: in/.hidden isn't added, as it's hidden or isn't a regular file\n"
+          + "shelves: in/gone: no such file or folder\n"
+          + "shelves: in/Ari.tif isn't added, as the archive has a scan of that name\n"
+          + "shelves: other/Bera.tif isn't added, as the archive has a scan of that name\n",
+      }
+
+    expect read_file("arc/A – Ö/Ari.tif") == "Ari.tif" and read_file("in/Ari.tif") == "another"
+  })
+}

@@ -2,6 +2,7 @@
 import io
 
 pub data Report {
+  added: Int = 0,
   scans_moved: Int = 0,    // from one of the archive's folders to another
   folders_moved: Int = 0,  // or just relabeled
   has_problems: Bool = false,
@@ -16,5 +17,9 @@ pub fn Report.problem(edit self, message: Str) {
 pub fn notice(message: Str) { io.print_error("shelves: {message}") }
 
 pub fn Report.summary(self) -> Text {
-  "Moved {@scans_moved.with_noun("scan", "scans")} and {@folders_moved.with_noun("folder", "folders")}."
+  var text = ""
+  if @added > 0 { text.add("Added {scans(@added)}. ") }
+  "{text}Moved {scans(@scans_moved)} and {@folders_moved.with_noun("folder", "folders")}."
 }
+
+fn scans(count: Int) -> Text { count.with_noun("scan", "scans") }
