@@ -92,6 +92,13 @@ pub fn Archive.label(self, place: Place) -> Text {
   labels.label(@alphabet, @catalog.layout.range(place))
 }
 
+// `name` may be any text, even one that no file could have.
+pub fn Archive.has_scan(self, folder: Str, name: Str) -> Bool {
+  if name.is_empty() or name.has('/') or is_hidden(name) { return false }
+  found = @top.stat(labels.join(folder, name)) catch io.Error { reason: :invalid, .. } { none }
+  found?.kind == :file
+}
+
 // Hidden files, such as the catalog and the parts of unfinished copies, aren't scans.
 pub fn is_hidden(name: Str) -> Bool { name.starts_with(".") }
 

@@ -54,7 +54,11 @@ pub fn tidy_folders(edit archive: Archive, folders: [Place?], edit report: Repor
 // arriving.
 pub fn settle(edit archive: Archive, take survey: Survey, arriving: [Key], edit report: Report) {
   before = copy archive.catalog.layout
-  after = balanced(before, survey.documents(archive, arriving), archive.catalog.limit)
+  var after = balanced(before, survey.documents(archive, arriving), archive.catalog.limit)
+  while survey.widen(archive, after, edit report) {
+    after = balanced(before, survey.documents(archive, arriving), archive.catalog.limit)
+  }
+
   stages = plan.stages(archive.alphabet, before, after, survey.scans, survey.unread(before))
   mover.rearrange(edit archive, after, stages, edit report)
 }

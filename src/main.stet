@@ -8,11 +8,13 @@ import ./transfer
 
 // Keeps a large collection of scans in alphabetical range folders.
 type Command =
-  | init(archive: cli.File, Settings)     // make a folder an archive, or change its limit
+  | init(archive: cli.File, Settings)  // make a folder an archive, or change its limit
   | add(archive: cli.File, files: Files)  // move files, or all those in folders, into the archive
-  | tidy(archive: cli.File)               // file loose scans, and split and join ranges as needed
+  | remove(archive: cli.File, names: Names, Destination)  // move scans out of the archive
+  | tidy(archive: cli.File)  // file loose scans, and split and join ranges as needed
 
 type Files = List<cli.File> where it.size > 0
+type Names = List<Text> where it.size > 0
 
 data Settings {
   alphabet: Text,           // the letters, in order
@@ -20,7 +22,12 @@ data Settings {
   bare_page_numbers: Bool,  // take any number at the end of a name as a page number
 }
 
+data Destination {
+  to: cli.File,  // where the scans go
+}
+
 Command is cli.Cli
+Destination is cli.Cli { to as "--to FOLDER" }
 Settings is cli.Cli { alphabet as "--alphabet LETTERS", limit as "--limit N" }
 
 fn run(command: Command, edit report: Report) {
@@ -33,6 +40,8 @@ fn run(command: Command, edit report: Report) {
       edit report,
     )
     :add(folder, files) => transfer.add(folder.path(), files.map(file => file.path()), edit report)
+    :remove(folder, names, destination) =>
+      transfer.remove(folder.path(), names, destination.to.path(), edit report)
     :tidy(folder) => {
       var archive = filing.open(folder.path(), edit report)
       filing.tidy(edit archive, edit report)

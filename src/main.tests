@@ -116,3 +116,39 @@ test "add passes over what it can't take, and adds the rest" with scenarios {
     expect read_file("arc/A – Ö/Ari.tif") == "Ari.tif" and read_file("in/Ari.tif") == "another"
   })
 }
+
+test "remove moves scans out, and joins the ranges that they leave thin" with scenarios {
+  on_machine(() => {
+    start_archive(4, "Ari.tif Bera.tif Lára.tif Már.tif Þóra.tif Örn.tif")
+    out = each("out", "/tmp/out")
+    expect run_ok("remove arc Ari.tif Bera.tif Örn.tif --to {out}")
+      == "Removed 3 scans. Moved 1 scan and 1 folder.\n"
+    expect files() == ["A – Ö/Lára.tif", "A – Ö/Már.tif", "A – Ö/Þóra.tif"]
+    expect read_file("{out}/Örn.tif") == "Örn.tif"
+  })
+}
+
+test "remove takes only scans, and replaces nothing" with scenarios {
+  on_machine(() => {
+    start_archive(4, "Ari.tif")
+    write_file("out/Ari.tif", "another")
+    name = each("Ari.tif", "Bera.tif", "..", "../.shelves", "x".repeat(300))
+    expect run_command("remove arc {name} --to out").exit_code == 1
+    expect files() == ["A – Ö/Ari.tif"] and read_file("out/Ari.tif") == "another"
+  })
+}
+
+test "ranges that a join brings into one folder are joined too, if they're thin" with scenarios {
+  on_machine(() => {
+    start_archive(
+      3,
+      "A B D E F G H I J K L M N O P R S T U V X Y Þ Æ".replace(" ", ".tif ") + ".tif",
+    )
+    for name in "E F G H I J K L M N O P R S T U Æ Þ Y X A B".words() {
+      _ = run_ok("remove arc {name}.tif --to out")
+      expect run_ok("tidy arc") == "Moved 0 scans and 0 folders.\n"
+    }
+
+    expect files() == ["A – Ö/D.tif", "A – Ö/V.tif"]
+  })
+}

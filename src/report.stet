@@ -3,6 +3,7 @@ import io
 
 pub data Report {
   added: Int = 0,
+  removed: Int = 0,
   scans_moved: Int = 0,    // from one of the archive's folders to another
   folders_moved: Int = 0,  // or just relabeled
   has_problems: Bool = false,
@@ -19,6 +20,7 @@ pub fn notice(message: Str) { io.print_error("shelves: {message}") }
 pub fn Report.summary(self) -> Text {
   var text = ""
   if @added > 0 { text.add("Added {scans(@added)}. ") }
+  if @removed > 0 { text.add("Removed {scans(@removed)}. ") }
   "{text}Moved {scans(@scans_moved)} and {@folders_moved.with_noun("folder", "folders")}."
 }
 

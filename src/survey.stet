@@ -98,6 +98,25 @@ fn scans_in(archive: Archive, folder: Place?) -> List<Scan> {
   scans
 }
 
+// Reads the folders on both sides of each boundary that `after` adds or removes, since those may
+// have become thin neighbors. Returns false if they had all been read.
+pub fn Survey.widen(edit self, archive: Archive, after: Layout, edit report: Report) -> Bool {
+  before = archive.catalog.layout
+  var changed = List<Place?>()
+  for (one, other) in [(before, after), (after, before)] {
+    for level, ranges in one.levels {
+      for start in ranges.starts[1..] {
+        is_shared = other.levels.get(level) is some(same) and same.has_start(start)
+        if not is_shared { changed.push(before.home(start)) }
+      }
+    }
+  }
+
+  count = @folders.size
+  @read(archive, changed, edit report)
+  @folders.size > count
+}
+
 // Returns the indexes of the folders of scans that haven't been read.
 pub fn Survey.unread(self, layout: Layout) -> List<Size> {
   var indexes = List<Size>()

@@ -45,6 +45,26 @@ pub fn add(archive_path: Path, sources: [Path], edit report: Report) {
   report.added = filed.size
 }
 
+// Moves scans out to another folder, and joins the ranges that they leave thin.
+pub fn remove(archive_path: Path, names: [Text], to: Path, edit report: Report) {
+  var archive = filing.open(archive_path, edit report), moved = List<Path>()
+  io.make_folders(to)
+  folders = homes(archive, names.map(name => archive.key(name)))
+  for at, name in names {
+    folder = archive.path(folders[at])
+    if not archive.has_scan(folder, name) {
+      report.problem("{name} isn't filed in the archive")
+    } else if move_scan(inside(archive_path, join(folder, name)), inside(to, name), edit report) {
+      moved.push(inside(to, name))
+    }
+  }
+
+  io.sync_all(moved + [to])
+  archive.top.sync_all(Set.of(folders).map(folder => archive.path(folder)))
+  report.removed = moved.size
+  filing.tidy_folders(edit archive, folders, edit report)
+}
+
 fn homes(archive: Archive, keys: [Key]) -> List<Place?> {
   keys.map(key => some(archive.catalog.layout.home(key)))
 }
