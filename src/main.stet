@@ -1,9 +1,12 @@
 import cli
 import io
+import system
 import ./alphabet { Alphabet }
+import ./archive { Archive }
 import ./balance { Limit }
 import ./filing
-import ./report { Report }
+import ./lookup
+import ./report { Report, notice }
 import ./transfer
 
 // Keeps a large collection of scans in alphabetical range folders.
@@ -11,6 +14,7 @@ type Command =
   | init(archive: cli.File, Settings)  // make a folder an archive, or change its limit
   | add(archive: cli.File, files: Files)  // move files, or all those in folders, into the archive
   | remove(archive: cli.File, names: Names, Destination)  // move scans out of the archive
+  | find(archive: cli.File, name: Text)  // print the folder of a scan or a document
   | tidy(archive: cli.File)  // file loose scans, and split and join ranges as needed
 
 type Files = List<cli.File> where it.size > 0
@@ -42,6 +46,7 @@ fn run(command: Command, edit report: Report) {
     :add(folder, files) => transfer.add(folder.path(), files.map(file => file.path()), edit report)
     :remove(folder, names, destination) =>
       transfer.remove(folder.path(), names, destination.to.path(), edit report)
+    :find(folder, name) => return print_folders(Archive.open_to_read(folder.path()), name)
     :tidy(folder) => {
       var archive = filing.open(folder.path(), edit report)
       filing.tidy(edit archive, edit report)
@@ -50,6 +55,19 @@ fn run(command: Command, edit report: Report) {
 
   Console.print(report.summary())
 }
+
+fn print_folders(archive: Archive, name: Str) {
+  match lookup.find(archive, name) {
+    :found(folders) => for folder in folders { print_path(archive.top.name_of(folder)) }
+    :belongs_in(folder) => {
+      print_path(archive.top.name_of(folder))
+      notice("{name} isn't there, but that's where it belongs")
+    }
+  }
+}
+
+// Prints the path's own bytes, even if they aren't UTF-8, so that a script can use it.
+fn print_path(path: Str) { io.write_stdout(concat([system.raw_name_bytes(path), "\n"])) }
 
 // Exits with 1 if some scans were passed over, and with 2 if the command couldn't be carried out.
 fn main() -> u8 {

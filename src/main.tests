@@ -152,3 +152,19 @@ test "ranges that a join brings into one folder are joined too, if they're thin"
     expect files() == ["A – Ö/D.tif", "A – Ö/V.tif"]
   })
 }
+
+test "find gives the folder of a scan, a document, a loose scan or any other name" with scenarios {
+  on_machine(() => {
+    start_archive(2, "Ari.tif Bera.tif Þóra_p1.tif Þóra_p2.tif")
+    put("arc", "Laus.tif")
+    expect run_ok("find arc Bera.tif") == "arc/A – Z\n"
+    expect run_ok("find arc ÞÓRA") == "arc/Þ – Ö\n"
+    expect run_ok("find arc Laus.tif") == "arc\n"
+    (name, folder) =
+      each(("1703", "A – Z"), ("../..", "A – Z"), ("Örn", "Þ – Ö"), ("山田", "Þ – Ö"))
+    expect run_command("find arc {name}") == CommandResult {
+      stdout: "arc/{folder}\n",
+      stderr: "shelves: {name} isn't there, but that's where it belongs\n",
+    }
+  })
+}
