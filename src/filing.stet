@@ -37,6 +37,11 @@ pub fn open(path: Path, edit report: Report) -> Archive {
 
 // Reads every folder, to catch up with whatever has been done by hand.
 pub fn tidy(edit archive: Archive, edit report: Report) {
+  // A power cut could still take back what a killed run did, and so undo the order that's made
+  // here.
+  paths = labels.all_paths(archive.alphabet, archive.catalog.layout)
+  archive.top.sync_all(paths.flat_map(level => level))
+
   var folders: List<Place?> = [none]
   for level, ranges in archive.catalog.layout.levels {
     for index in 0..ranges.size() { folders.push(Place { level, index }) }
