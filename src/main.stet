@@ -5,6 +5,7 @@ import ./alphabet { Alphabet }
 import ./archive { Archive }
 import ./balance { Limit }
 import ./filing
+import ./listing
 import ./lookup
 import ./report { Report, notice }
 import ./transfer
@@ -15,6 +16,7 @@ type Command =
   | add(archive: cli.File, files: Files)  // move files, or all those in folders, into the archive
   | remove(archive: cli.File, names: Names, Destination)  // move scans out of the archive
   | find(archive: cli.File, name: Text)  // print the folder of a scan or a document
+  | list(archive: cli.File)  // print the ranges in order
   | tidy(archive: cli.File)  // file loose scans, and split and join ranges as needed
 
 type Files = List<cli.File> where it.size > 0
@@ -47,6 +49,7 @@ fn run(command: Command, edit report: Report) {
     :remove(folder, names, destination) =>
       transfer.remove(folder.path(), names, destination.to.path(), edit report)
     :find(folder, name) => return print_folders(Archive.open_to_read(folder.path()), name)
+    :list(folder) => return io.with_stdout(add => add(listing.outline(folder.path())))
     :tidy(folder) => {
       var archive = filing.open(folder.path(), edit report)
       filing.tidy(edit archive, edit report)

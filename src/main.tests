@@ -168,3 +168,28 @@ test "find gives the folder of a scan, a document, a loose scan or any other nam
     }
   })
 }
+
+test "list shows the ranges in the archive's order" with scenarios {
+  on_machine(() => {
+    start_archive(2, "Ari.tif Bera.tif Þóra_p1.tif Þóra_p2.tif Þóra_p3.tif Ægir.tif")
+    expect run_ok("list arc") == """
+      A – Z
+          A – Z  (2 scans)
+      Þ – Ö
+          Þ  (3 scans)
+          Æ – Ö  (1 scan)
+
+      """
+  })
+}
+
+test "while something is in the way, find still works, and list says to tidy" with scenarios {
+  on_machine(() => {
+    start_archive(2, "Ari.tif Bera.tif")
+    put("arc/A – Z", "note.txt")
+    put("in", "Þóra_p1.tif Þóra_p2.tif")
+    expect run_command("add arc in").stderr.contains("is in the way")
+    expect run_ok("find arc Bera") == "arc/A – Ö\n"
+    expect run_command("list arc").stderr.contains("run `shelves tidy`")
+  })
+}
