@@ -9,6 +9,7 @@ import ./listing
 import ./lookup
 import ./report { Report, notice }
 import ./transfer
+import ./watch
 
 // Keeps a large collection of scans in alphabetical range folders.
 type Command =
@@ -18,6 +19,7 @@ type Command =
   | find(archive: cli.File, name: Text)  // print the folder of a scan or a document
   | list(archive: cli.File)  // print the ranges in order
   | tidy(archive: cli.File)  // file loose scans, and split and join ranges as needed
+  | watch(archive: cli.File)  // keep tidying as scans come and go
 
 type Files = List<cli.File> where it.size > 0
 type Names = List<Text> where it.size > 0
@@ -50,6 +52,7 @@ fn run(command: Command, edit report: Report) {
       transfer.remove(folder.path(), names, destination.to.path(), edit report)
     :find(folder, name) => return print_folders(Archive.open_to_read(folder.path()), name)
     :list(folder) => return io.with_stdout(add => add(listing.outline(folder.path())))
+    :watch(folder) => return watch.watch(folder.path())
     :tidy(folder) => {
       var archive = filing.open(folder.path(), edit report)
       filing.tidy(edit archive, edit report)
