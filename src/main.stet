@@ -1,4 +1,5 @@
 import cli
+import file_details
 import io
 import system
 import ./alphabet { Alphabet }
@@ -7,9 +8,39 @@ import ./balance { Limit }
 import ./filing
 import ./listing
 import ./lookup
+import ./mover
 import ./report { Report, notice }
 import ./transfer
 import ./watch
+
+// No scan is overwritten or deleted. These are the only ways in which files are changed: renames
+// that replace nothing, making folders and removing empty ones, and the three that are limited
+// below.
+claim never uses files except [
+  files.read,
+  io.rename_new,
+  io.Folder.rename_new,
+  file_details.copy_new,
+  io.make_folders,
+  io.Folder.make_folders,
+  io.Folder.open_or_create,
+  io.Folder.open_to_edit,
+  io.Folder.remove_folder_if_empty,
+  io.Folder.lock,
+  io.sync_all,
+  io.Folder.sync,
+  io.Folder.sync_all,
+  io.Folder.save,
+  io.remove,
+  io.Folder.remove,
+]
+
+claim before io.Folder.save(_, name, _, _, _) { name == ".shelves" }
+claim before io.remove(removed, _) { file_details.copy_new(from: removed) returned _ }
+
+claim before io.Folder.remove(folder, name, _) {
+  last mover.is_spare_name(source: folder, name: name) returned true
+}
 
 // Keeps a large collection of scans in alphabetical range folders.
 type Command =

@@ -106,23 +106,22 @@ fn move_names(source: io.Folder, target: io.Folder, names: [Text], edit report: 
       // A scan that's missing has been moved by an earlier run, or taken away by hand.
       if e.reason is :missing { continue }
       if e.reason is not :exists { fail e }
-      if not drop_spare_name(source, target, name) {
+      if not is_spare_name(source, target, name) {
         report.problem("{source.name_of(name)} stays where it is, as {target.name_of(name)} exists")
         continue
       }
+
+      source.remove(name, durable: false)
     }
 
     report.scans_moved += 1
   }
 }
 
-// A power cut can leave a move half done, with one file under both names. Returns false, and does
-// nothing, if they're different files.
-fn drop_spare_name(source: io.Folder, target: io.Folder, name: Str) -> Bool {
+// A power cut can leave a move half done, with one file under both names.
+pub fn is_spare_name(source: io.Folder, target: io.Folder, name: Str) -> Bool {
   (some(spare), some(kept)) = (source.stat(name), target.stat(name)) else return false
-  if not spare.is_same_file(kept) { return false }
-  source.remove(name, durable: false)
-  true
+  spare.is_same_file(kept)
 }
 
 fn move_folder(top: io.Folder, from: Str, to: Str, edit report: Report) {

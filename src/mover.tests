@@ -1,3 +1,4 @@
+import file_details
 import system { FakeDisk }
 import ./archive { is_scan }
 import ./samples { empty_catalog, layout_of }
@@ -37,6 +38,13 @@ test "a scan never replaces another, and one that has gone is passed over" {
   rearrange(edit archive, Layout.single(), split(), edit report)
   expect files(archive) == ["kept/a", "new/a"] and report.has_problems
   expect archive.top.read_text("new/a") == "new/a"
+}
+
+test "a move that was half done is finished" {
+  var archive = archive_with(["old/a", "new/b"]), report = Report {}
+  file_details.make_hard_link_in(archive.top, "old/a", "new/a")
+  rearrange(edit archive, Layout.single(), split(), edit report)
+  expect files(archive) == ["new/a", "new/b"] and not report.has_problems
 }
 
 test "something in the way stops the work until it's moved" {
