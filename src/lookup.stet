@@ -1,5 +1,6 @@
 // Finds a name's folder without changing anything, even if a rearrangement was interrupted.
 import io
+import ./alphabet { Key }
 import ./archive { Archive, is_scan }
 import ./labels
 import ./plan { Stage }
@@ -11,31 +12,41 @@ pub type Answer =
 // Looks for a scan of this name, and failing that, for any pages of the same document.
 pub fn find(archive: Archive, name: Str) -> Answer {
   key = archive.key(name)
-  home = archive.path(archive.catalog.layout.home(key))
-  unfinished = archive.catalog.unfinished
-  paths = possible_folders(home, if unfinished is some(work) { work.stages } else { [] })
-  folders = with_folders_above(paths)
+  folders = folders_to_search(archive, key)
   for folder in folders {
     if archive.has_scan(folder, name) { return :found([folder]) }
   }
 
-  var with_pages = List<Text>()
-  for folder in folders {
-    entries = archive.top.list(folder) catch io.Error { reason: :missing | :not_folder, .. } { [] }
-    if entries.any(entry => is_scan(entry) and archive.key(entry.name) == key) {
-      with_pages.push(folder)
-    }
+  // A document's own title may end with what looks like an extension or a page number.
+  for document in Set.of([archive.alphabet.key(name), key]) {
+    with_pages =
+      folders_to_search(archive, document).filter(folder => has_page(archive, folder, document))
+    if not with_pages.is_empty() { return :found(with_pages) }
   }
 
-  if not with_pages.is_empty() { return :found(with_pages) }
-  work = unfinished else return :belongs_in(home)
+  :belongs_in(present_home(archive, key))
+}
 
-  // Name a folder that's there today: the new range's if it has been made, or else the old one's.
+fn has_page(archive: Archive, folder: Str, key: Key) -> Bool {
+  entries = archive.top.list(folder) catch io.Error { reason: :missing | :not_folder, .. } { [] }
+  entries.any(entry => is_scan(entry) and archive.key(entry.name) == key)
+}
+
+fn folders_to_search(archive: Archive, key: Key) -> List<Text> {
+  home = archive.path(archive.catalog.layout.home(key))
+  work = archive.catalog.unfinished else return with_folders_above([home])
+  with_folders_above(possible_folders(home, work.stages))
+}
+
+// Returns a folder that's there today: the new range's if it has been made, or else the old one's.
+fn present_home(archive: Archive, key: Key) -> Text {
+  home = archive.path(archive.catalog.layout.home(key))
+  work = archive.catalog.unfinished else return home
   for path in earlier_paths(home, work.stages) {
-    if archive.top.exists(path) { return :belongs_in(path) }
+    if archive.top.exists(path) { return path }
   }
 
-  :belongs_in(labels.path(archive.alphabet, work.from, work.from.home(key)))
+  labels.path(archive.alphabet, work.from, work.from.home(key))
 }
 
 // Returns the paths that a folder has on its way through the stages, from the last to the first.
