@@ -3,7 +3,7 @@ import ./alphabet { Key, cut_between }
 import ./layout { Layout, Level }
 
 // The most scans, or ranges, that one folder should hold. With 1, no number of levels would do.
-pub type Limit = Int where it >= 2, "must be at least 2"
+pub type Limit = Size where it >= 2, "must be at least 2"
 
 pub data Document { key: Key, pages: Int } where pages >= 1
 

@@ -58,6 +58,7 @@ test "a command that can't be carried out says why, and exits with 2" with scena
       ("tidy elsewhere", "no such file or folder"),
       ("init arc --alphabet aba --limit 5", "in two places"),
       ("init arc --alphabet ab --limit 1", "at least 2"),
+      ("init arc --alphabet ab --limit {Int.max_value()}", "--limit"),
     )
     result = run_command(command)
     expect result.exit_code == 2 and result.stderr.contains(message)
