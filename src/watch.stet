@@ -1,5 +1,6 @@
 // Keeps an archive tidy as people add and remove scans by hand, by asking Linux what has changed.
 import file_watch { TreeWatch }
+import io
 import system
 import tasks
 import unix
@@ -16,6 +17,12 @@ const longest_wait = 1m
 // The folders in which something has changed, by their paths.
 type Changes { folders: Set<Text> = Set(), is_everything: Bool = false }
 
+pub type Gone {}
+
+pub Gone is Shown {
+  fn text(self) -> LogLine { "the archive has been moved or removed" }
+}
+
 // Runs until the program is stopped, which is safe at any moment, or the archive is removed. It
 // holds the lock only while it works, so other commands can run meanwhile.
 pub fn watch(path: Path) {
@@ -24,7 +31,8 @@ pub fn watch(path: Path) {
   catch_up(path, Changes { is_everything: true })
   var has_failed = false
   loop {
-    var changes = next_changes(edit watcher) else return
+    next = next_changes(edit watcher) catch io.Error { reason: :closed, .. } { fail Gone {} }
+    var changes = next else return
     if has_failed { changes.is_everything = true }
     has_failed = false
     catch_up(path, changes) catch e {

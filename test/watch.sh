@@ -15,7 +15,7 @@ eventually() {
 count() { find arc "$@" 2> /dev/null | wc -l; }
 
 "$PROGRAM" init arc --alphabet aábcdðeéfghiíjklmnoópqrstuúvwxyýzþæö --limit 4
-timeout 100 "$PROGRAM" watch arc > log &
+timeout 100 "$PROGRAM" watch arc > log 2>&1 &
 watcher=$!
 trap 'kill $watcher' EXIT
 
@@ -42,3 +42,10 @@ for adder in $adders; do wait "$adder"; done
 eventually '[ "$(count -maxdepth 1 -name "*.tif")" = 0 ] && [ "$(count -name "*.tif")" = 82 ]'
 [ "$("$PROGRAM" tidy arc)" = 'Moved 0 scans and 0 folders.' ]
 grep -q Moved log
+
+mv arc moved
+code=0
+wait $watcher || code=$?
+trap - EXIT
+[ $code = 2 ]
+grep -q 'moved or removed' log
