@@ -18,3 +18,28 @@
 5. Adding a scan leaves alone every range that needs no splitting or joining.
 6. A lookup gives the folder that a scan is really in, even after an interrupted rearrangement.
 7. A split or a join leaves the largest part where it is, and a change of levels moves only folders.
+
+## Other rules
+- A letter is one character, so an alphabet can't treat "ch" as one. Spaces and commas in it are
+  ignored, and so is a letter's second case. An archive's alphabet and page rule can't be changed.
+- The limit is at least 2. Only scans and ranges count toward it.
+- Digits sort one by one, so 10 comes before 2.
+- Titles that differ only in case, in how accents are encoded or in punctuation are one document.
+- An extension is up to five ASCII letters and digits, of which the first is a letter.
+- A range is cut in its middle third if it can be, at the place that gives the shortest label.
+- Only neighbors in the same folder are joined. Scans are all on the lowest level, and never at the top.
+- In a label, `#` and `…` stand for what comes before and after the alphabet, `_` for a final space,
+  and `[hex]` for a character that can't be shown. A side of over 60 bytes is shortened, and tagged.
+- Scans are regular files. Hidden files are ignored. Links and other people's folders are reported
+  and left alone, and `add` can take the scans from such a folder.
+- Two scans can't have the same name. The second is reported, and stays where it is.
+- A file that's still open for writing isn't added, or filed from the top, until it's closed.
+- If a folder still has something in it when its range is joined away, it moves to `(set aside)`.
+- A range's folder that has gone missing is made again, empty, with a notice.
+- If something else has a name that a range needs, the rearrangement stops until it's moved.
+- While a folder is changing, it may briefly have ` (new)` after its label.
+- A document's pages move one at a time, so after an interruption they may be in two folders until
+  the next change. `find` then prints both for the document, and the right one for each page.
+- `find` exits with 0 for a name that isn't there, and says so on standard error.
+- A command waits for any other that's changing the archive. `watch` waits for a second of quiet,
+  or at most a minute, before it moves anything.
