@@ -26,7 +26,8 @@
 - Digits sort one by one, so 10 comes before 2.
 - Titles that differ only in case, in how accents are encoded or in punctuation are one document.
 - An extension is up to five ASCII letters and digits, of which the first is a letter.
-- A range is cut in its middle third if it can be, at the place that gives the shortest label.
+- A range is cut in its middle third if it can be, at the place that gives the shortest label. But
+  three ranges, at a limit of 2, are cut so that the one that's likelier to split next is left alone.
 - Only neighbors in the same folder are joined. Scans are all on the lowest level, and never at the top.
 - In a label, `#` and `…` stand for what comes before and after the alphabet, `_` for a final space,
   and `[hex]` for a character that can't be shown. A side of over 60 bytes is shortened, and tagged.

@@ -9,7 +9,8 @@ pub data Document { key: Key, pages: Int } where pages >= 1
 
 // Something in a folder that can't be divided: a document, or a range of the level below.
 // `cut` is where a range would start if this were its first item, and `size` counts its entries.
-data Item { key: [u8], cut: [u8], size: Int }
+// `pressure` says how soon a range may split again, compared with the others on its level.
+data Item { key: [u8], cut: [u8], size: Int, pressure: Int = 0 }
 
 // Returns the layout that suits these documents, which are in order, with as much of the old one as
 // can be kept.
@@ -26,7 +27,11 @@ pub fn balanced(take layout: Layout, documents: [Document], limit: Limit) -> Lay
 fn items_at(level: Size, levels: [Level], documents: [Document]) -> List<Item> {
   var items = List<Item>()
   if level > 0 {
-    for start in levels[level - 1].starts { items.push(Item { key: start, cut: start, size: 1 }) }
+    for index, start in levels[level - 1].starts {
+      pressure = pressure_on(level - 1, index, levels)
+      items.push(Item { key: start, cut: start, size: 1, pressure })
+    }
+
     return items
   }
 
@@ -36,6 +41,15 @@ fn items_at(level: Size, levels: [Level], documents: [Document]) -> List<Item> {
   }
 
   items
+}
+
+// Names that arrive in order all go to one end of a level. Any other range is judged by how many
+// ranges it holds. Its scans can't count, since their folder may not have been read.
+fn pressure_on(level: Size, index: Size, levels: [Level]) -> Int {
+  starts = levels[level].starts
+  if index == 0 or index == starts.size - 1 { return Int.max_value() }
+  below = levels.get(level - 1) else return 0
+  below.locate(starts[index + 1]) - below.locate(starts[index])
 }
 
 // Returns the items of each of a level's ranges.
@@ -96,6 +110,12 @@ fn push_cuts(edit starts: List<Key>, items: [Item], limit: Limit) {
 fn best_cut(items: [Item]) -> Size {
   require items.size > 1
   claim 0 < result < items.size
+
+  // Any cut of three ranges leaves one alone, and that should be the one that needs the room.
+  // Otherwise, at a limit of 2, each new scan could split a folder on every level and add another.
+  if items is [first, _, last] and first.pressure != last.pressure {
+    return if first.pressure > last.pressure { 1 } else { 2 }
+  }
 
   total = entry_count(items)
   var best: Size = 1, best_score = (true, 0, total), before = 0

@@ -1,6 +1,6 @@
 import ./labels
 import ./layout { Place, Range }
-import ./samples { icelandic }
+import ./samples { icelandic, layout_of, level_of }
 
 // Each name is a page, so a name that's repeated is a document with several.
 fn documents_of(names: [Text]) -> List<Document> {
@@ -142,4 +142,44 @@ test "scans that arrive in order don't make the archive deep" {
   }
 
   expect layout.depth() <= 12
+}
+
+// Orders in which each name lands next to the one before it.
+type Run = rising | falling | inward | lengthening
+
+fn Run.name_at(self, step: Int) -> Text {
+  letter = match self {
+    :rising => step
+    :falling => 999 - step
+    :inward => if step % 2 == 0 { step } else { 999 - step }
+    :lengthening => return "a".repeat(step)
+  }
+
+  "{Char.of(u32(0x4e00 + letter)) else panic("it's a character")}"
+}
+
+// Long paths would be refused by the system. A perfect tree of 128 scans has 6 levels.
+test "at the lowest limit, no run of names makes the archive deep, wherever it lands" {
+  (run, around) = (each(Run.all), each("", "A B", "X Y Þ", "A B D X Y Þ"))
+  var layout = Layout.single(), names = around.words().map(word => copy word)
+  for step in 0..128 {
+    names.push("N{run.name_at(step)}")
+    layout = balanced(layout, documents_of(names), 2)
+  }
+
+  expect layout.depth() <= 15
+}
+
+fn starts(words: Str) -> List<Text> { "_ {words}".words().map(word => copy word) }
+
+test "of three ranges, the one at the end of the archive is left alone, or else the fuller" {
+  (lower, upper, expected) = each(
+    ("B D F H", "F", "B F"),
+    ("D F G I", "F", "F I"),
+    ("B E F G", "B G", "B E G"),
+    ("B D E G", "B G", "B E G"),
+  )
+  levels = layout_of([starts("B D E F G H I"), starts(lower), starts(upper)]).levels
+  after = split(levels[2], items_at(2, levels, []), 2)
+  expect after == level_of(starts(expected))
 }
