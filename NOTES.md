@@ -9,6 +9,9 @@
   never change would let scans that arrive in order make the folders deeper without end.
 - **When are neighbors thin?** Here, when one is empty, or both together fill at most two thirds of
   the limit. The margin keeps one scan that comes and goes from splitting and joining them each time.
+  It can't if the split leaves that scan alone in its range, as one beside a document that fills a
+  folder does, since an empty range is always joined. At a limit of 2 only empty ranges are thin, so
+  an archive that shrinks may keep levels of folders that hold one range each.
 
 ## Rules that must always hold
 1. No scan is ever lost, overwritten or renamed, even if the power fails.

@@ -134,10 +134,20 @@ fn best_cut(items: [Item]) -> Size {
 data Load { entries: Int, has_scans: Bool }
 
 fn are_thin(left: Load, right: Load, limit: Limit) -> Bool {
+  claim result
+    == (not left.has_scans
+      or not right.has_scans
+      or 3 * (left.entries + right.entries) <= 2 * limit)
+
   // A join never crowds scans together.
   claim if result and left.has_scans and right.has_scans { left.entries + right.entries <= limit }
 
-  not left.has_scans or not right.has_scans or left.entries + right.entries <= limit - limit / 3
+  // The two parts of a split aren't joined again when one scan or range has left them.
+  claim if left.has_scans and right.has_scans and left.entries + right.entries >= limit {
+    not result
+  }
+
+  not left.has_scans or not right.has_scans or left.entries + right.entries <= 2 * limit / 3
 }
 
 // Joins thin neighbors on each level, and drops a top level that has a single range. Returns false

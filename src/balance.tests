@@ -44,6 +44,16 @@ test "neighbors are joined when they fill two thirds of the limit, and not befor
   expect shelves(balanced(layout, words("A B E F"), 6)) == ["A – Ö"]
 }
 
+test "two thirds of the limit isn't rounded up" {
+  (limit, most) = each((2, 1), (3, 2), (4, 2), (5, 3), (10, 6), (11, 7), (200, 133))
+  halves = layout_of([["", "K"]])
+  for together in 2..=limit {
+    documents = words("A ".repeat(together / 2) + "Ö ".repeat(together - together / 2))
+    expect balanced(halves, documents, limit)
+      == if together <= most { Layout.single() } else { halves }
+  }
+}
+
 test "an empty range joins even a full neighbor, under another parent" {
   layout = filed("A B D E F G H I", 2)
   expect shelves(balanced(layout, words("F G H I"), 2)) == ["A – G", "H – Ö"]
@@ -80,7 +90,7 @@ fn expect_settled(layout: Layout, documents: [Document], limit: Limit) {
           and layout.parent(Place { level, index })
             == layout.parent(Place { level, index: index - 1 }) {
         together = entries + entries_in(ranges[index - 1], level, layout, documents)
-        expect together > (2 * limit).ceil_div(3)
+        expect 3 * together > 2 * limit
       }
     }
   }

@@ -29,7 +29,11 @@ test "tidy catches up with scans that were added, misfiled and removed by hand" 
     remove_file("arc/F – Ö/H – Ö/I.tif")
     write_file("arc/A – É/A – C/Örn.tif", "")
     _ = run_ok("tidy arc")
-    expect files() == ["A – É/D.tif", "A – É/E.tif", "F – Ö/H.tif", "F – Ö/Örn.tif"]
+    expect files()
+      == ["A – É/A – É/D.tif", "A – É/A – É/E.tif", "F – Ö/F – Ö/H.tif", "F – Ö/F – Ö/Örn.tif"]
+    for name in ["D", "E"] { remove_file("arc/A – É/A – É/{name}.tif") }
+    _ = run_ok("tidy arc")
+    expect files() == ["A – Ö/H.tif", "A – Ö/Örn.tif"]
   })
 }
 
@@ -123,9 +127,21 @@ test "remove moves scans out, and joins the ranges that they leave thin" with sc
     start_archive(4, "Ari.tif Bera.tif Lára.tif Már.tif Þóra.tif Örn.tif")
     out = each("out", "/tmp/out")
     expect run_ok("remove arc Ari.tif Bera.tif Örn.tif --to {out}")
-      == "Removed 3 scans. Moved 1 scan and 1 folder.\n"
-    expect files() == ["A – Ö/Lára.tif", "A – Ö/Már.tif", "A – Ö/Þóra.tif"]
+      == "Removed 3 scans. Moved 0 scans and 0 folders.\n"
+    expect run_ok("remove arc Már.tif --to {out}") == "Removed 1 scan. Moved 1 scan and 1 folder.\n"
+    expect files() == ["A – Ö/Lára.tif", "A – Ö/Þóra.tif"]
     expect read_file("{out}/Örn.tif") == "Örn.tif"
+  })
+}
+
+test "a scan that comes and goes splits a range once, and doesn't join it again" with scenarios {
+  on_machine(() => {
+    start_archive(2, "A.tif B.tif")
+    put("in", "C.tif")
+    _ = run_ok("add arc in/C.tif")
+    expect run_ok("remove arc C.tif --to in") == "Removed 1 scan. Moved 0 scans and 0 folders.\n"
+    expect files() == ["A – Á/A.tif", "B – Ö/B.tif"]
+    expect run_ok("add arc in/C.tif") == "Added 1 scan. Moved 0 scans and 0 folders.\n"
   })
 }
 
