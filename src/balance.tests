@@ -1,6 +1,7 @@
+import random
 import ./labels
 import ./layout { Place, Range }
-import ./samples { icelandic, layout_of, level_of }
+import ./samples { Lumpy, icelandic, layout_of, level_of }
 
 // Each name is a page, so a name that's repeated is a document with several.
 fn documents_of(names: [Text]) -> List<Document> {
@@ -119,9 +120,11 @@ test "every batch of changes leaves a settled layout" (limit: SmallLimit, change
   }
 }
 
+type Numbers = List<u8> where it.size <= 300
+
 test "a new scan changes only the ranges that hold it, and their neighbors" (
   limit: SmallLimit,
-  numbers: List<u8>,
+  numbers: Numbers,
 ) {
   var layout = Layout.single(), names = List<Text>()
   for number in numbers {
@@ -139,6 +142,73 @@ test "a new scan changes only the ranges that hold it, and their neighbors" (
 
     layout = after
   }
+}
+
+// A level that a layout doesn't have is the top of the archive, which holds all names.
+fn level_or_top(layout: Layout, level: Size) -> Level {
+  layout.levels.get(level) else Level.whole()
+}
+
+// Checks that each boundary that came or went had to, given that `before` was settled until a scan
+// with this key arrived. `documents` has that scan.
+fn expect_only_needed_changes(
+  before: Layout,
+  after: Layout,
+  key: [u8],
+  documents: [Document],
+  limit: Limit,
+) {
+  var ends = List<Key>()  // of the ranges that hold the key, on this level or above
+  for level in reverse 0..max(before.depth(), after.depth()) {
+    (was, now) = (level_or_top(before, level), level_or_top(after, level))
+    home = was.range(was.locate(key))
+    cuts = now.starts.filter(start => not was.starts.has(start))
+    if not cuts.is_empty() {
+      expect cuts.size == 1 and is_in(home, cuts[0])
+      expect entries_at_join(home, home.start, level, after, documents) > limit
+    }
+
+    // A folder that isn't split may still become thin, if both parts of a split in it are joined.
+    ends.push(home.start)
+    if home.end is some(end) { ends.push(end) }
+    for gone in was.starts.filter(start => not now.starts.has(start)) {
+      expect ends.has(gone)
+      joined = now.range(now.locate(gone))
+      expect 3 * entries_at_join(joined, gone, level, after, documents) <= 2 * limit
+    }
+  }
+}
+
+// Counts a range's entries as they were before the two that meet at `seam` could be joined too.
+fn entries_at_join(
+  range: Range,
+  seam: Key,
+  level: Size,
+  layout: Layout,
+  documents: [Document],
+) -> Int {
+  is_seam_gone = level > 0 and not layout.levels[level - 1].starts.has(seam)
+  entries_in(range, level, layout, documents) + if is_seam_gone { 1 } else { 0 }
+}
+
+test "a new scan leads to no split or join that isn't needed" (seed: Int) {
+  limit = each(2, 3, 5, 6, 9)
+  var rng = random.new(seed)
+  sample = Lumpy.draw(edit rng, limit, if limit < 5 { 3 } else { 2 })
+  documents = documents_of(sample.names)
+  layout = balanced(sample.layout, documents, limit)
+  for _ in 0..12 {
+    name = sample.names[rng.below(sample.names.size)] + if rng.below(4) > 0 { "a" } else { "" }
+    more = documents_of(sample.names + [name])
+    after = balanced(layout, more, limit)
+    expect_only_needed_changes(layout, after, icelandic().key(name), more, limit)
+    expect_settled(after, more, limit)
+  }
+}
+
+test "the part of a split that's thin with its neighbor joins it, and the other part doesn't" {
+  layout = layout_of([starts("D L")])
+  expect balanced(layout, words("A D E F G H I J L"), 6) == layout_of([starts("G L")])
 }
 
 test "scans that arrive in order don't make the archive deep" {

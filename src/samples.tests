@@ -1,4 +1,5 @@
 // Values that several modules' tests share.
+import random { Rng }
 import ./alphabet { Alphabet }
 import ./balance { Limit }
 import ./catalog { Catalog }
@@ -30,4 +31,31 @@ pub fn filed_scans(layout: Layout, names: Str) -> List<Scan> {
 
 pub fn empty_catalog(limit: Limit) -> Catalog {
   Catalog { letters: icelandic_letters, page_numbers: :marked, limit, layout: Layout.single() }
+}
+
+// An archive in which full folders lie beside nearly empty ones, so that one more scan may lead to
+// splits and joins on every level. Archives that only grow seldom do that. It may not be settled.
+pub data Lumpy { layout: Layout, names: List<Text> }
+
+pub fn Lumpy.draw(edit rng: Rng, limit: Limit, depth: Size) -> Lumpy {
+  var starts = List.filled(depth, List<Text>()), names = List<Text>()
+  for _ in 0..min(limit, 3) { draw_folder(edit rng, limit, depth - 1, edit starts, edit names) }
+  Lumpy { layout: layout_of(starts), names }
+}
+
+fn draw_folder(
+  edit rng: Rng,
+  limit: Limit,
+  level: Size,
+  edit starts: List<List<Text>>,
+  edit names: List<Text>,
+) {
+  starts[level].push(if names.is_empty() { "" } else { names.size.zero_pad(3) })
+  for _ in 0..[1, limit, 1 + rng.below(limit), limit][rng.below(4)] {
+    if level == 0 {
+      names.push(names.size.zero_pad(3))
+    } else {
+      draw_folder(edit rng, limit, level - 1, edit starts, edit names)
+    }
+  }
 }
