@@ -1,4 +1,6 @@
 // Decides where ranges split and join, and how many levels there are.
+part proofs/balance
+
 import ./alphabet { Key, cut_between }
 import ./layout { Layout, Level }
 
@@ -12,9 +14,51 @@ pub data Document { key: Key, pages: Int } where pages >= 1
 // `pressure` says how soon a range may split again, compared with the others on its level.
 data Item { key: [u8], cut: [u8], size: Int, pressure: Int = 0 }
 
+// The scans in a range's folder, or on a higher level its ranges.
+spec fn entries_in(levels: [Level], at: Int, index: Int, documents: [Document]) -> Int {
+  require 0 <= at < levels.size
+
+  if at > 0 {
+    return levels[at - 1].starts.count(start => levels[at].holds(index, start))
+  }
+
+  pages_in(levels[0], index, documents)
+}
+
+pub spec fn pages_in(level: Level, index: Int, documents: [Document]) -> Int {
+  documents.sum(document => if level.holds(index, document.key) { document.pages } else { 0 })
+}
+
+pub spec fn documents_in(level: Level, index: Int, documents: [Document]) -> Int {
+  documents.count(document => level.holds(index, document.key))
+}
+
+// Only a folder with the pages of a single document may exceed the limit.
+pub spec fn fits(levels: [Level], at: Int, index: Int, documents: [Document], limit: Int) -> Bool {
+  require 0 <= at < levels.size
+
+  entries_in(levels, at, index, documents) <= limit
+    or (at == 0 and documents_in(levels[0], index, documents) == 1)
+}
+
+pub spec fn level_fits(levels: [Level], at: Int, documents: [Document], limit: Int) -> Bool {
+  require 0 <= at < levels.size
+
+  every index in 0..levels[at].starts.size { fits(levels, at, index, documents, limit) }
+}
+
+spec fn keeps_limit(levels: [Level], documents: [Document], limit: Int) -> Bool {
+  levels.size > 0
+    and levels[levels.size - 1].starts.size <= limit
+    and every at in 0..levels.size { level_fits(levels, at, documents, limit) }
+}
+
 // Returns the layout that suits these documents, which are in order, with as much of the old one as
 // can be kept.
 pub fn balanced(take layout: Layout, documents: [Document], limit: Limit) -> Layout {
+  require every i in 1..documents.size { documents[i - 1].key < documents[i].key }
+  claim keeps_limit(result.levels, documents, limit)
+
   var levels = take layout.levels
   loop {
     // Joins go first, since they may leave nothing to split.
@@ -25,6 +69,8 @@ pub fn balanced(take layout: Layout, documents: [Document], limit: Limit) -> Lay
 
 // Returns the items in the folders of one level, in order.
 fn items_at(level: Size, levels: [Level], documents: [Document]) -> List<Item> {
+  claim are_items(result, level, levels, documents)
+
   var items = List<Item>()
   if level > 0 {
     for index, start in levels[level - 1].starts {
@@ -54,14 +100,25 @@ fn pressure_on(level: Size, index: Size, levels: [Level]) -> Int {
 
 // Returns the items of each of a level's ranges.
 fn by_range(level: Level, items: [Item]) -> List<[Item]> {
+  proved require are_in_order(items)
+  claim result.size == level.starts.size
+  claim every index in 0..result.size { result[index] == held(level, index, items) }
+
   var groups = List<[Item]>(), first: Size = 0
-  for next_start in level.starts[1..] {
+  for at, next_start in level.starts[1..] {
+    invariant groups.size == at and first <= items.size
+    invariant every index in 0..at { groups[index] == held(level, index, items) }
+    invariant every i in 0..items.size { (i < first) == (items[i].key < level.starts[at]) }
+
     var end = first
     while end < items.size and items[end].key < next_start { end += 1 }
+    prove every i in 0..items.size { (i < end) == (items[i].key < next_start) }
+    proof held_is_run(level, at, items, first, end)
     groups.push(items[first..end])
     first = end
   }
 
+  proof held_is_run(level, level.starts.size - 1, items, first, items.size)
   groups.push(items[first..])
   groups
 }
@@ -74,8 +131,16 @@ fn is_crowded(items: [Item], limit: Limit) -> Bool { items.size > 1 and entry_co
 // Splits the crowded ranges of the lowest level that has any, or adds a level if only the top of
 // the archive is crowded. Returns false if nothing is.
 fn split_lowest(edit levels: List<Level>, documents: [Document], limit: Limit) -> Bool {
+  claim result == not keeps_limit(old levels, documents, limit)
+  claim if not result { levels == old levels }
+
   for at in 0..levels.size {
-    new_level = split(levels[at], items_at(at, levels, documents), limit)
+    invariant levels == old levels
+    invariant every below in 0..at { level_fits(levels, below, documents, limit) }
+
+    items = items_at(at, levels, documents)
+    new_level = split(levels[at], items, limit)
+    proof crowded_level(items, at, levels, documents, limit)
     if new_level.size() > levels[at].size() {
       levels[at] = new_level
       return true
@@ -88,8 +153,16 @@ fn split_lowest(edit levels: List<Level>, documents: [Document], limit: Limit) -
 }
 
 fn split(level: Level, items: [Item], limit: Limit) -> Level {
+  proved require are_in_order(items)
+  claim result.starts.size >= level.starts.size
+  claim (result.starts.size == level.starts.size)
+    == has_room(level, level.starts.size, items, limit)
+
   var starts = List<Key>()
   for index, group in by_range(level, items) {
+    invariant starts.size >= index
+      and (starts.size == index) == has_room(level, index, items, limit)
+
     starts.push(level.starts[index])
     push_cuts(edit starts, group, limit)
   }
@@ -98,6 +171,8 @@ fn split(level: Level, items: [Item], limit: Limit) -> Level {
 }
 
 fn push_cuts(edit starts: List<Key>, items: [Item], limit: Limit) {
+  claim if overflows(items, limit) { starts.size > old starts.size } else { starts == old starts }
+
   if not is_crowded(items, limit) { return }
   at = best_cut(items)
   push_cuts(edit starts, items[..at], limit)

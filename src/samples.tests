@@ -39,7 +39,10 @@ pub data Lumpy { layout: Layout, names: List<Text> }
 
 pub fn Lumpy.draw(edit rng: Rng, limit: Limit, depth: Size) -> Lumpy {
   var starts = List.filled(depth, List<Text>()), names = List<Text>()
-  for _ in 0..min(limit, 3) { draw_folder(edit rng, limit, depth - 1, edit starts, edit names) }
+  for _ in 0..min(limit, 3) {
+    draw_folder(edit rng, limit, depth - 1, edit starts, edit names)
+  }
+
   Lumpy { layout: layout_of(starts), names }
 }
 

@@ -1,7 +1,9 @@
 // A scan that's in the archive, and the documents that scans make up.
+part proofs/scans
+
 import ./alphabet { Key }
-import ./balance { Document }
-import ./layout { Place }
+import ./balance { Document, Limit, balanced, documents_in, fits, level_fits, pages_in }
+import ./layout { Layout, Level, Place }
 
 // `key` is its document's. `folder` is where it was found, which is none for the top of the
 // archive.
@@ -9,6 +11,69 @@ pub data Scan { name: Text, key: Key, folder: Place? }
 
 // Gathers pages, which are given by their keys, into documents that are in order.
 pub fn documents_of(take keys: List<[u8]>) -> List<Document> {
+  // All the pages with one key become one document, so no range can get just some of them.
+  claim are_gathered(result, old keys)
+
   keys.sort()
-  keys.chunks_by(key => key).map(pages => Document { key: pages[0], pages: pages.size })
+  var documents = List<Document>()
+  for at, key in keys {
+    invariant are_gathered(documents, keys[..at])
+    invariant every document in documents { document.key <= keys[at - 1] }
+
+    if documents.last()?.key == key {
+      documents[documents.size - 1].pages += 1
+    } else {
+      documents.push(Document { key, pages: 1 })
+    }
+  }
+
+  documents
+}
+
+spec fn are_gathered(documents: [Document], keys: [[u8]]) -> Bool {
+  (every j in 0..documents.size {
+    every i in 0..j { documents[i].key < documents[j].key }
+  })
+    and (every document in documents { document.pages == keys.count(key => key == document.key) })
+    and (every key in keys {
+      any document in documents { document.key == key }
+    })
+}
+
+// In the layout that's chosen for any pages, each folder of scans is within the limit, or else has
+// nothing but the pages of one document. It has either all of a document's pages, or none.
+pub proof fn pages_fit_together(
+  keys: List<[u8]>,
+  documents: List<Document>,
+  before: Layout,
+  after: Layout,
+  limit: Limit,
+) {
+  require documents == documents_of(keys)
+  require after == balanced(before, documents, limit)
+  claim every index in 0..after.levels[0].starts.size {
+    is_well_filled(after.levels[0], index, documents, keys, limit)
+  }
+
+  prove every index in 0..after.levels[0].starts.size {
+    is_well_filled(after.levels[0], index, documents, keys, limit)
+  } by {
+    prove level_fits(after.levels, 0, documents, limit)
+    prove fits(after.levels, 0, index, documents, limit)
+    fitting_is_well_filled(after.levels[0], index, documents, keys, limit)
+  }
+}
+
+spec fn is_well_filled(
+  level: Level,
+  index: Int,
+  documents: [Document],
+  keys: [[u8]],
+  limit: Int,
+) -> Bool {
+  pages = keys.filter(key => level.holds(index, key))
+  (pages.size <= limit or every key in pages { key == pages[0] }) and every document in documents {
+    pages.count(key => key == document.key)
+      == if level.holds(index, document.key) { document.pages } else { 0 }
+  }
 }

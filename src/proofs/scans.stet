@@ -1,0 +1,36 @@
+// Takes what's proved of documents over to their pages.
+part of scans
+
+proof fn fitting_is_well_filled(
+  level: Level,
+  index: Int,
+  documents: [Document],
+  keys: [[u8]],
+  limit: Int,
+) {
+  require are_gathered(documents, keys)
+  require pages_in(level, index, documents) <= limit or documents_in(level, index, documents) == 1
+  claim is_well_filled(level, index, documents, keys, limit)
+
+  all_pages_count(documents, keys, level, index)
+  inside = documents.filter(document => level.holds(index, document.key))
+  if inside.size == 1 {
+    prove every document in documents {
+      if level.holds(index, document.key) { inside.has(document) }
+    }
+
+    prove every key in keys {
+      if level.holds(index, key) { key == inside[0].key }
+    }
+  }
+}
+
+proof fn all_pages_count(documents: [Document], keys: [[u8]], level: Level, index: Int) {
+  require are_gathered(documents, keys)
+  claim pages_in(level, index, documents) == keys.count(key => level.holds(index, key))
+  decreases documents.size
+
+  last = documents.last() else return
+  others = keys.filter(key => key != last.key)
+  all_pages_count(documents[..documents.size - 1], others, level, index)
+}
