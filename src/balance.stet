@@ -1,5 +1,5 @@
 // Decides where ranges split and join, and how many levels there are.
-part proofs/balance
+part balance_rules, proofs/balance
 
 import ./alphabet { Key, cut_between }
 import ./layout { Layout, Level }
@@ -14,55 +14,27 @@ pub data Document { key: Key, pages: Int } where pages >= 1
 // `pressure` says how soon a range may split again, compared with the others on its level.
 data Item { key: [u8], cut: [u8], size: Int, pressure: Int = 0 }
 
-// The scans in a range's folder, or on a higher level its ranges.
-spec fn entries_in(levels: [Level], at: Int, index: Int, documents: [Document]) -> Int {
-  require 0 <= at < levels.size
-
-  if at > 0 {
-    return levels[at - 1].starts.count(start => levels[at].holds(index, start))
-  }
-
-  pages_in(levels[0], index, documents)
-}
-
-pub spec fn pages_in(level: Level, index: Int, documents: [Document]) -> Int {
-  documents.sum(document => if level.holds(index, document.key) { document.pages } else { 0 })
-}
-
-pub spec fn documents_in(level: Level, index: Int, documents: [Document]) -> Int {
-  documents.count(document => level.holds(index, document.key))
-}
-
-// Only a folder with the pages of a single document may exceed the limit.
-pub spec fn fits(levels: [Level], at: Int, index: Int, documents: [Document], limit: Int) -> Bool {
-  require 0 <= at < levels.size
-
-  entries_in(levels, at, index, documents) <= limit
-    or (at == 0 and documents_in(levels[0], index, documents) == 1)
-}
-
-pub spec fn level_fits(levels: [Level], at: Int, documents: [Document], limit: Int) -> Bool {
-  require 0 <= at < levels.size
-
-  every index in 0..levels[at].starts.size { fits(levels, at, index, documents, limit) }
-}
-
-spec fn keeps_limit(levels: [Level], documents: [Document], limit: Int) -> Bool {
-  levels.size > 0
-    and levels[levels.size - 1].starts.size <= limit
-    and every at in 0..levels.size { level_fits(levels, at, documents, limit) }
-}
-
 // Returns the layout that suits these documents, which are in order, with as much of the old one as
 // can be kept.
 pub fn balanced(take layout: Layout, documents: [Document], limit: Limit) -> Layout {
   require every i in 1..documents.size { documents[i - 1].key < documents[i].key }
   claim keeps_limit(result.levels, documents, limit)
+  claim is_joined(result.levels, documents, limit)
+
+  // If nothing needs splitting or joining, nothing changes.
+  spec given = (old layout).levels
+  spec is_settled = keeps_limit(given, documents, limit) and is_joined(given, documents, limit)
+  claim if is_settled { result.levels == given }
 
   var levels = take layout.levels
   loop {
+    invariant if is_settled { levels == given }
+
     // Joins go first, since they may leave nothing to split.
-    while join_thin(edit levels, documents, limit) {}
+    while join_thin(edit levels, documents, limit) {
+      invariant if is_settled { levels == given }
+    }
+
     if not split_lowest(edit levels, documents, limit) { return Layout { levels } }
   }
 }
@@ -158,8 +130,21 @@ fn split(level: Level, items: [Item], limit: Limit) -> Level {
   claim (result.starts.size == level.starts.size)
     == has_room(level, level.starts.size, items, limit)
 
+  // No boundary goes, and a range that isn't crowded keeps its start and its end.
+  claim every start in level.starts { result.starts.has(start) }
+  claim every index in 0..level.starts.size {
+    overflows(held(level, index, items), limit)
+      or has_range(result.starts, level.starts[index], level.starts.get(index + 1))
+  }
+
   var starts = List<Key>()
   for index, group in by_range(level, items) {
+    invariant every done in 0..index { starts.has(level.starts[done]) }
+    invariant every done in 0..index {
+      overflows(held(level, done, items), limit)
+        or has_range(starts + level.starts[index..], level.starts[done], level.starts.get(done + 1))
+    }
+
     invariant starts.size >= index
       and (starts.size == index) == has_room(level, index, items, limit)
 
@@ -172,6 +157,7 @@ fn split(level: Level, items: [Item], limit: Limit) -> Level {
 
 fn push_cuts(edit starts: List<Key>, items: [Item], limit: Limit) {
   claim if overflows(items, limit) { starts.size > old starts.size } else { starts == old starts }
+  claim (old starts).is_prefix_of(starts)
 
   if not is_crowded(items, limit) { return }
   at = best_cut(items)
@@ -228,10 +214,21 @@ fn are_thin(left: Load, right: Load, limit: Limit) -> Bool {
 // Joins thin neighbors on each level, and drops a top level that has a single range. Returns false
 // if there was nothing to do. Joined ranges bring their children together, so it starts at the top.
 fn join_thin(edit levels: List<Level>, documents: [Document], limit: Limit) -> Bool {
+  proved require are_sorted(documents)
+  claim result == not is_joined(old levels, documents, limit)
+  claim if not result { levels == old levels }
+
   var has_changed = false
   for at in reverse 0..levels.size {
+    invariant levels.size == (old levels).size
+    invariant if not has_changed { levels == old levels }
+    invariant has_changed
+      == not every done in at..levels.size { level_is_joined(old levels, done, documents, limit) }
+
     above = levels.get(at + 1) else Level.whole()
-    new_level = join(levels[at], above, loads_at(at, levels, documents), limit)
+    loads = loads_at(at, levels, documents)
+    new_level = join(levels[at], above, loads, limit)
+    proof thin_level(loads, at, above, levels, documents, limit)
     if new_level.size() < levels[at].size() {
       levels[at] = new_level
       has_changed = true
@@ -244,12 +241,20 @@ fn join_thin(edit levels: List<Level>, documents: [Document], limit: Limit) -> B
 }
 
 fn loads_at(level: Size, levels: [Level], documents: [Document]) -> List<Load> {
+  proved require are_sorted(documents)
+  claim level < levels.size and result.size == levels[level].starts.size
+  claim are_loads(result, level, levels, documents)
+
   items = items_at(level, levels, documents)
   var loads = List<Load>()
   for index, group in by_range(levels[level], items) {
+    invariant loads.size == index and are_loads(loads, level, levels, documents)
+
     start = levels[level].starts[index]
     next = documents.get(documents.partition_point(document => document.key < start))
     has_scans = next is some(document) and levels[level].locate(document.key) == index
+    proof held_entries(items, level, index, levels, documents)
+    prove has_scans == (documents_in(levels[level], index, documents) > 0)
     loads.push(Load { entries: entry_count(group), has_scans })
   }
 
@@ -258,17 +263,51 @@ fn loads_at(level: Size, levels: [Level], documents: [Document]) -> List<Load> {
 
 // Only neighbors in the same folder are joined, so the level above keeps its ranges.
 fn join(level: Level, above: Level, loads: [Load], limit: Limit) -> Level {
+  proved require loads.size == level.starts.size and every load in loads { load.entries >= 0 }
+  claim result.starts.size <= level.starts.size
+  claim (result.starts.size == level.starts.size)
+    == none_thin(level, level.starts.size, above, loads, limit)
+
+  // No boundary is added or moved, and one only goes from between thin neighbors.
+  claim every start in result.starts { level.starts.has(start) }
+  claim every index in 1..level.starts.size {
+    result.starts.has(level.starts[index]) or is_thin_at(level, index, above, loads, limit)
+  }
+
+  // However many ranges are joined into one, they are thin all together.
+  claim joins_are_thin(level, level.starts.size, result.starts, loads, limit)
+
   var starts: List<Key> = [level.starts[0]], joined = loads[0]
+  spec var first = 0
   for index in 1..level.size() {
+    invariant 0 <= first < index and starts.has(level.starts[first])
+    invariant joined.has_scans == loads[first..index].any(load => load.has_scans)
+    invariant joined.entries == loads[first..index].sum(load => load.entries)
+    invariant is_thin_run(loads[first..index], limit)
+    invariant joins_are_thin(level, index, starts, loads, limit)
+    invariant starts.size <= index
+      and (starts.size == index) == none_thin(level, index, above, loads, limit)
+    invariant if starts.size == index { joined == loads[index - 1] }
+    invariant joined.entries >= loads[index - 1].entries
+      and (joined.has_scans or not loads[index - 1].has_scans)
+    invariant every start in starts { level.starts.has(start) }
+    invariant every done in 1..index {
+      starts.has(level.starts[done]) or is_thin_at(level, done, above, loads, limit)
+    }
+
     (start, load) = (level.starts[index], loads[index])
     if are_thin(joined, load, limit) and not above.has_start(start) {
       joined = Load {
         entries: joined.entries + load.entries,
         has_scans: joined.has_scans or load.has_scans,
       }
+
+      prove is_thin_run(loads[first..index + 1], limit)
+      proof thin_run_grows(level, first, index, starts, loads, limit)
     } else {
       starts.push(start)
       joined = load
+      spec first = index
     }
   }
 

@@ -50,7 +50,11 @@ pub fn Level.locate(self, key: [u8]) -> Size {
   @starts.partition_point(start => start <= key) - 1
 }
 
-pub fn Level.has_start(self, key: [u8]) -> Bool { @starts[@locate(key)] == key }
+pub fn Level.has_start(self, key: [u8]) -> Bool {
+  claim result == any start in @starts { start == key }
+
+  @starts[@locate(key)] == key
+}
 
 // Returns true if each of this level's ranges is made of whole ranges of the level below.
 fn Level.groups(self, below: Level) -> Bool { @starts.all(start => below.has_start(start)) }
