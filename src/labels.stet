@@ -79,6 +79,8 @@ pub fn join(folder: Str, name: Str) -> Text {
 
 // Returns the path of every folder, by level and index.
 pub fn all_paths(alphabet: Alphabet, layout: Layout) -> List<List<Text>> {
+  claim result.size == layout.levels.size
+
   var paths = List.filled(layout.depth(), List<Text>())
   for level in reverse 0..layout.depth() {
     for index in 0..layout.levels[level].size() {

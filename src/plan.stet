@@ -2,6 +2,8 @@
 //
 // The steps come in stages. Those of one stage can be done in any order, and done again after a
 // crash, because none of them moves anything to a path that was in use when the stage began.
+part proofs/plan
+
 import ./alphabet { Alphabet }
 import ./labels { join }
 import ./layout { Layout, Place }
@@ -34,6 +36,11 @@ pub fn stages(
   scans: [Scan],
   unread: [Size],
 ) -> List<Stage> {
+  // If only the levels above the scans change, and the scans are filed, then only folders move.
+  spec is_only_above = before.levels[0] == after.levels[0]
+    and every scan in scans { is_filed(scan, before) }
+  claim if is_only_above { moves_no_scans(result) }
+
   reuse = Reuse.choose(before, after, scans, unread)
   old_paths = labels.all_paths(alphabet, before)
   var taken = Set<Text>()
@@ -46,6 +53,8 @@ pub fn stages(
   var all: List<Stage> = [folders.made, scan_moves(scans, after, old_paths, folders.paths)]
   top = after.depth() - 1
   for level in 0..max(before.depth(), after.depth()) {
+    invariant if is_only_above { moves_no_scans(all) }
+
     all.push((folders.moved.get(level) else []) + drops(level, old_paths, reuse))
     if level < top { all.push(folders.relabeled[level]) }
   }
@@ -53,6 +62,18 @@ pub fn stages(
   // A folder at the top may be waiting for the path of one on a level that's dropped.
   all.push(folders.relabeled[top])
   all.filter(stage => not stage.is_empty())
+}
+
+spec fn is_filed(scan: Scan, layout: Layout) -> Bool {
+  scan.folder is some(place) and place.level == 0 and layout.levels[0].holds(place.index, scan.key)
+}
+
+spec fn has_no_scans(stage: [Step]) -> Bool {
+  every step in stage { step is not :move_scans(_, _, _) }
+}
+
+spec fn moves_no_scans(stages: [Stage]) -> Bool {
+  every stage in stages { has_no_scans(stage) }
 }
 
 fn path_of(paths: [List<Text>], folder: Place?) -> Str {
@@ -66,6 +87,10 @@ fn place_folders(
   old_paths: [List<Text>],
   taken: Set<Text>,
 ) -> Folders {
+  proved require reuse.sources.size > 0 and old_paths.size > 0
+  claim result.are_only_folders() and result.paths.size == after.levels.size
+  claim are_in_place(result.paths[0], reuse.sources[0], old_paths[0])
+
   var folders = Folders {
     moved: List.filled(after.depth(), Stage()),
     relabeled: List.filled(after.depth(), Stage()),
@@ -73,7 +98,15 @@ fn place_folders(
   }
 
   for level in reverse 0..after.depth() {
+    invariant folders.are_only_folders() and folders.paths.size == after.levels.size
+    invariant level == 0 or folders.paths[0].is_empty()
+    invariant are_in_place(folders.paths[0], reuse.sources[0], old_paths[0])
+
     for index in 0..after.levels[level].size() {
+      invariant folders.are_only_folders() and folders.paths.size == after.levels.size
+      invariant folders.paths[0].size == if level == 0 { index } else { 0 }
+      invariant are_in_place(folders.paths[0], reuse.sources[0], old_paths[0])
+
       place = Place { level, index }
       label = labels.label(alphabet, after.range(place))
       target = join(path_of(folders.paths, after.parent(place)), label)
@@ -107,8 +140,29 @@ fn scan_moves(
   old_paths: [List<Text>],
   new_paths: [List<Text>],
 ) -> Stage {
+  claim if every scan in scans { is_home(scan, after, old_paths, new_paths) } { result.is_empty() }
+
+  // Any other scan is sent to the folder of its document's key.
+  claim every scan in scans {
+    is_home(scan, after, old_paths, new_paths) or any step in result {
+      step is :move_scans(from, to, group)
+        and group.has(scan.name)
+        and from == path_of(old_paths, scan.folder)
+        and to == path_of(new_paths, after.home(scan.key))
+    }
+  }
+
   var names = Map<(Place?, Place), List<Text>>()
-  for scan in scans {
+  for at, scan in scans {
+    invariant if every done in scans[..at] { is_home(done, after, old_paths, new_paths) } {
+      names.is_empty()
+    }
+
+    invariant every done in scans[..at] {
+      is_home(done, after, old_paths, new_paths)
+        or (names.get((done.folder, after.home(done.key))) is some(group) and group.has(done.name))
+    }
+
     home = after.home(scan.key)
     if path_of(old_paths, scan.folder) != path_of(new_paths, home) {
       names.get_or_insert((scan.folder, home), []).push(scan.name)
@@ -121,6 +175,8 @@ fn scan_moves(
 }
 
 fn drops(level: Size, old_paths: [List<Text>], reuse: Reuse) -> Stage {
+  claim has_no_scans(result)
+
   paths = old_paths.get(level) else return []
   kept = reuse.kept(level)
   var steps = Stage()

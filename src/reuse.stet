@@ -6,7 +6,8 @@ import ./layout { Layout, Level, Place }
 import ./scans { Scan }
 
 pub type Reuse {
-  sources: List<List<Size?>>,  // for each new folder, by level and index, the old folder's index
+  // For each new folder, by level and index, the old folder's index.
+  pub readonly sources: List<List<Size?>>,
 }
 
 // How many entries would stay where they are if one old folder became one new one, by their
