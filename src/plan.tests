@@ -1,6 +1,7 @@
-import ./balance
-import ./samples { filed_scans, icelandic, layout_of }
-import ./scans { documents_of }
+import random
+import ./changes { Change, Sketch }
+import ./samples { Lumpy, filed_scans, icelandic, layout_of }
+import ./trees { Tree, expect_largest_parts_stay }
 
 fn planned(before: Layout, after: Layout, names: Str) -> List<Stage> {
   stages(icelandic(), before, after, filed_scans(before, names), [])
@@ -35,85 +36,48 @@ test "a folder can take the path of a scan that's filed in it" {
   expect steps.last() == [Step.move_folder("A (new)", "A")]
 }
 
-// A model of a disk, which refuses whatever a real one would.
-type Tree { paths: Set<Text> }
-
-fn Tree.put(edit self, path: Str) {
-  expect not @paths.has(path) and (labels.parent(path) == "" or @paths.has(labels.parent(path)))
-  @paths.add(path)
-}
-
-fn Tree.rename(edit self, from: Str, to: Str) {
-  expect @paths.has(from)
-  _ = @paths.swap_remove(from)
-  @put(to)
-  for path in @paths.keys() {
-    rest = path.strip_prefix("{from}/") else continue
-    _ = @paths.swap_remove(path)
-    @paths.add("{to}/{rest}")
-  }
-}
-
-fn Tree.apply(edit self, step: Step) {
-  match step {
-    :make_folder(path) => @put(path)
-    :move_scans(from, to, names) => for name in names { @rename(join(from, name), join(to, name)) }
-    :move_folder(from, to) => @rename(from, to)
-    :drop_folder(path) => {
-      expect @paths.has(path) and not @paths.any(other => other.starts_with("{path}/"))
-      _ = @paths.swap_remove(path)
-    }
-  }
-}
-
-fn tree_of(layout: Layout, scans: [Scan]) -> Tree {
-  paths = labels.all_paths(icelandic(), layout)
-  files = scans.map(scan => join(path_of(paths, scan.folder), scan.name))
-  Tree { paths: Set.of(paths.flat_map(level => level) + files) }
-}
-
-type SmallLimit = Int where 2 <= it <= 5
-
-fn layout_for(from: Layout, names: [Text], limit: SmallLimit) -> Layout {
-  alphabet = icelandic()
-  keys = names.map(name => alphabet.key(name))
-  balance.balanced(from, documents_of(keys.map(key => key[..])), limit)
-}
-
-// Each scan is filed, or loose at the top, or left in the first folder by mistake.
-type Whereabouts = filed | loose | misfiled
-
-test "the steps lead from any layout to any other" (
-  earlier: List<u8>,
-  present: List<(u8, Whereabouts)>,
-  limits: (SmallLimit, SmallLimit),
-) {
-  before = layout_for(Layout.single(), earlier.first_items(30).map(n => "{n}"), limits.0)
-  top_folders = labels.all_paths(icelandic(), before)[before.depth() - 1]
-  found = Map.of_pairs(present.first_items(30)).map((number, whereabouts) => {
-    key = icelandic().key("{number}")
-    folder: Place? = match whereabouts {
-      :filed => before.home(key)
-      // No disk has a file and a folder of the same name.
-      :loose if top_folders.has("{number}") => before.home(key)
-      :loose => none
-      :misfiled => Place { level: 0, index: 0 }
-    }
-
-    Scan { name: "{number}", key, folder }
-  })
-
-  after = layout_for(before, found.map(scan => scan.name), limits.1)
-  var tree = tree_of(before, found)
-  for stage in stages(icelandic(), before, after, found, []) {
-    in_use = copy tree.paths
+test "the steps lead from any layout to any other" (sketch: Sketch) {
+  change = sketch.change()
+  var tree = Tree.of(change.before, change.scans)
+  for stage in change.stages() {
+    in_use = copy tree.ids
     for step in stage {
       if step is :move_folder(_, to) | :make_folder(to) { expect not in_use.has(to) }
       tree.apply(step)
     }
   }
 
-  filed = found.map(scan => Scan { ..scan, folder: after.home(scan.key) })
-  expect tree == tree_of(after, filed)
-  expect stages(icelandic(), after, after, filed, []).is_empty()
+  filed = change.scans.map(scan => Scan { ..scan, folder: change.after.home(scan.key) })
+  expect Set.of(tree.ids.keys()) == Set.of(Tree.of(change.after, filed).ids.keys())
+  expect stages(icelandic(), change.after, change.after, filed, []).is_empty()
+}
+
+fn expect_few_moves(change: Change) {
+  before = Tree.of(change.before, change.scans)
+  var after = copy before
+  for stage in change.stages() {
+    for step in stage { after.apply(step) }
+  }
+
+  strays = change.scans.filter(scan => scan.folder != change.before.home(scan.key))
+  expect_largest_parts_stay(before, after, Set.of(strays.map(scan => scan.name)))
+}
+
+test "the largest part stays on every level, whatever has changed" (sketch: Sketch) {
+  expect_few_moves(sketch.change())
+}
+
+test "the largest part stays on every level, when a few scans come and go" (seed: Int) {
+  expect_few_moves(Change.draw(seed, each(2, 3, 6)))
+}
+
+test "a change of levels alone moves no scan, and each range of scans at most once" (seed: Int) {
+  var rng = random.new(seed)
+  sample = Lumpy.draw(edit rng, 3, 3)
+  flat = Layout { levels: [sample.layout.levels[0]] }
+  (before, after) = each((flat, sample.layout), (sample.layout, flat))
+  steps = planned(before, after, sample.names.join(" ")).flat_map(stage => stage)
+  expect steps.all(step => step is not :move_scans(_, _, _))
+  moves = steps.count(step => step is :move_folder(from, _) and not from.ends_with("(new)"))
+  expect moves == flat.levels[0].size()
 }
