@@ -1,9 +1,11 @@
 // Finds a name's folder without changing anything, even if a rearrangement was interrupted.
+part lookup_rules
+
 import io
 import ./alphabet { Key }
 import ./archive { Archive, is_scan }
 import ./labels
-import ./plan { Stage }
+import ./plan { Stage, Step }
 
 pub type Answer =
   | found(folders: List<Text>)  // more than one only while a document's pages are on the move
@@ -11,9 +13,28 @@ pub type Answer =
 
 // Looks for a scan of this name, and failing that, for any pages of the same document.
 pub fn find(archive: Archive, name: Str) -> Answer {
+  claim never uses files except [files.read]
+
+  // A name is only said to be in a folder where it, or a page of its document, has been seen.
+  claim if succeeds and result is :found(folders) {
+    folders.size > 0 and every folder in folders {
+      Archive.has_scan(_, folder, name) returned true or has_page(_, folder, _) returned true
+    }
+  }
+
+  // Every folder in which the scan may be is looked in, until it's seen. That one is the answer.
+  claim if succeeds {
+    (result is :found([folder]) and Archive.has_scan(_, folder, name) returned true)
+      or every folder in folders_to_search(archive, archive.key(name)) {
+        Archive.has_scan(_, folder, name) returned false
+      }
+  }
+
   key = archive.key(name)
   folders = folders_to_search(archive, key)
-  for folder in folders {
+  for at, folder in folders {
+    invariant every done in folders[..at] { Archive.has_scan(_, done, name) returned false }
+
     if archive.has_scan(folder, name) { return :found([folder]) }
   }
 
@@ -33,6 +54,10 @@ fn has_page(archive: Archive, folder: Str, key: Key) -> Bool {
 }
 
 fn folders_to_search(archive: Archive, key: Key) -> List<Text> {
+  spec range = archive.path(archive.catalog.layout.home(key))
+  claim result.has(range)
+  claim if archive.catalog.unfinished is some(work) { covers_the_way(result, range, work.stages) }
+
   home = archive.path(archive.catalog.layout.home(key))
   work = archive.catalog.unfinished else return with_folders_above([home])
   with_folders_above(possible_folders(home, work.stages))
@@ -51,28 +76,63 @@ fn present_home(archive: Archive, key: Key) -> Text {
 
 // Returns the paths that a folder has on its way through the stages, from the last to the first.
 fn earlier_paths(folder: Str, stages: [Stage]) -> List<Text> {
+  claim result.size > 0 and result[0] == folder
+  claim every trail: List<Text> {
+    if is_trail(trail, folder, stages) {
+      result[result.size - 1] == trail[0] and every path in trail { result.has(path) }
+    }
+  }
+
   var paths: List<Text> = [folder]
-  for stage in reverse stages {
-    for step in stage {
-      :move_folder(from, to) = step else continue
-      rest = paths[paths.size - 1].strip_prefix(to) else continue
-      if rest.is_empty() or rest.starts_with("/") {
-        paths.push("{from}{rest}")
-        break
+  for at, stage in reverse stages {
+    invariant paths.size > 0 and paths[0] == folder
+    invariant every trail: List<Text> {
+      if is_trail(trail, folder, stages) {
+        paths[paths.size - 1] == trail[at]
+          and every later in at..trail.size { paths.has(trail[later]) }
       }
     }
+
+    if path_before(stage, paths[paths.size - 1]) is some(path) { paths.push(path) }
   }
 
   paths
 }
 
+// Returns none if the stage moves neither the folder, nor one that it's in.
+fn path_before(stage: Stage, folder: Str) -> Text? {
+  claim every was: Text {
+    if leads(stage, was, folder) { (result else folder) == was }
+  }
+
+  for at, step in stage {
+    invariant every done in stage[..at] { not arrives_at(done, folder) }
+
+    :move_folder(from, to) = step else continue
+    rest = folder.strip_prefix(to) else continue
+    if rest.is_empty() or rest.starts_with("/") { return "{from}{rest}" }
+  }
+
+  none
+}
+
 // Returns where a folder's scans may be: in any of its earlier paths, or in a folder from which
 // they are still to move. Scans move before any folder does, so they go to its first path.
 fn possible_folders(folder: Str, stages: [Stage]) -> List<Text> {
+  claim result.has(folder) and covers_the_way(result, folder, stages)
+
   var paths = earlier_paths(folder, stages)
   first = copy paths[paths.size - 1]
-  for stage in stages {
-    for step in stage {
+  spec earlier = paths
+  for at, stage in stages {
+    invariant every path in earlier { paths.has(path) }
+    invariant every done in stages[..at] { has_sources(paths, done, first) }
+
+    for step_at, step in stage {
+      invariant every path in earlier { paths.has(path) }
+      invariant every done in stages[..at] { has_sources(paths, done, first) }
+      invariant has_sources(paths, stage[..step_at], first)
+
       if step is :move_scans(from, to, _) and to == first { paths.push(from) }
     }
   }
@@ -82,6 +142,8 @@ fn possible_folders(folder: Str, stages: [Stage]) -> List<Text> {
 
 // A scan that was put in a folder of ranges by hand stays there until the next tidy.
 fn with_folders_above(paths: [Text]) -> List<Text> {
+  claim every path in paths { result.has(path) }
+
   var folders = Set.of(paths)
   for path in paths {
     var above: Str = path

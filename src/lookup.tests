@@ -1,4 +1,8 @@
-import ./plan { Step }
+import random
+import ./changes { Change, Sketch }
+import ./samples { icelandic }
+import ./scans { Scan }
+import ./trees { Tree }
 
 fn split_under_new_level() -> List<Stage> {
   [
@@ -13,3 +17,43 @@ expect possible_folders("G – Ö/K – L", split_under_new_level()) == ["G – 
 
 // A label that merely begins like another isn't inside it.
 expect earlier_paths("A – F/Ab", split_under_new_level()) == ["A – F/Ab"]
+
+// Takes each stage's steps in any order, a scan at a time, and looks for every scan after each one.
+fn expect_found_all_the_way(change: Change, seed: Int) {
+  var rng = random.new(seed), tree = Tree.of(change.before, change.scans)
+  (stages, paths) = (change.stages(), labels.all_paths(icelandic(), change.after))
+  homes = change.scans.group_by(scan => change.after.home(scan.key).index)
+  for at, stage in stages {
+    searches = homes.map((index, scans) => (possible_folders(paths[0][index], stages[at..]), scans))
+    var steps = stage.flat_map(single_steps)
+
+    // Unlike the mover, the model doesn't make a new folder's parents along with it.
+    if steps[0] is not :make_folder(_) { rng.shuffle(edit steps) }
+    expect_found(tree, searches)
+    for step in steps {
+      tree.apply(step)
+      expect_found(tree, searches)
+    }
+  }
+}
+
+fn single_steps(step: Step) -> List<Step> {
+  :move_scans(from, to, names) = step else return [step]
+  names.map(name => Step.move_scans(from, to, [name]))
+}
+
+fn expect_found(tree: Tree, searches: [(List<Text>, List<Scan>)]) {
+  for (folders, scans) in searches {
+    for scan in scans {
+      expect folders.any(folder => tree.ids.has(labels.join(folder, scan.name)))
+    }
+  }
+}
+
+test "every scan is found after every step, whatever has changed" (sketch: Sketch, seed: Int) {
+  expect_found_all_the_way(sketch.change(), seed)
+}
+
+test "every scan is found after every step, when a few come and go on several levels" (seed: Int) {
+  expect_found_all_the_way(Change.draw(seed, each(2, 3, 6)), seed)
+}

@@ -65,7 +65,8 @@ pub fn Tree.folders(self) -> Map<Int, Int?> {
 
 // The scans or ranges that go from one folder to another are a part. It may only move if a part
 // that's at least as large stays in one of the two. That leaves out the scans that are named in
-// `strays`, which weren't where they belonged, and ranges that leave or reach the top of the archive.
+// `strays`, which weren't where they belonged, and ranges that leave or reach the top of the
+// archive.
 pub fn expect_largest_parts_stay(before: Tree, after: Tree, strays: Set<Text>) {
   (was_in, is_in) = (before.folders(), after.folders())
   var sizes = Map<(Int, Int), Int>(), parts = Set<(Int, Int)>()
