@@ -6,7 +6,7 @@ import ./samples { icelandic }
 import ./scans { Scan }
 
 // Each file and folder has an id that follows it when it's renamed, as an inode does.
-pub data Tree { ids: Map<Text, Int> = Map(), next_id: Int = 0 }
+pub data Tree { ids: Map<Text, Int> = Map(), scans: Set<Int> = Set(), next_id: Int = 0 }
 
 pub fn Tree.of(layout: Layout, scans: [Scan]) -> Tree {
   paths = labels.all_paths(icelandic(), layout)
@@ -17,6 +17,7 @@ pub fn Tree.of(layout: Layout, scans: [Scan]) -> Tree {
 
   for scan in scans {
     folder = if scan.folder is some(place) { paths[place.level][place.index] } else { "" }
+    tree.scans.add(tree.next_id)
     tree.create(join(folder, scan.name))
   }
 
@@ -56,6 +57,15 @@ pub fn Tree.apply(edit self, step: Step) {
       _ = @ids.swap_remove(path)
     }
   }
+}
+
+// Returns the paths of a folder's entries.
+pub fn Tree.inside(self, folder: Str) -> List<Text> {
+  @ids.keys().filter(path => parent(path) == folder)
+}
+
+pub fn Tree.folder_paths(self) -> List<Text> {
+  @ids.keys().filter(path => not @scans.has(@ids[path]))
 }
 
 // Returns the id of the folder that each id is in, which is none for the top of the archive.
