@@ -1,8 +1,11 @@
 // Drawn things to do to an archive, for the tests that run the real commands.
-import server/scenarios { main_host, read_file, remove_file }
+import random { Rng }
+import server/scenarios { main_host, read_file, remove_file, write_file }
+import ./catalog { Catalog }
 import ./labels { file_name, join }
 import ./names { Name }
-import ./scenes { files, init_command, put, read_tree }
+import ./samples { Lumpy, empty_catalog, icelandic }
+import ./scenes { files, init_command, put, read_tree, run_ok }
 import ./visitor { Holdings }
 
 pub type SmallLimit = Int where 2 <= it <= 6
@@ -24,6 +27,16 @@ pub type Action =
 pub fn prepare_init(edit holdings: Holdings, names: [Name]) -> Text {
   for name in names { create(edit holdings, "arc", name) }
   init_command(holdings.limit, holdings.has_bare_pages)
+}
+
+// Starts a settled archive in which full folders lie beside nearly empty ones.
+pub fn start_lumpy(edit rng: Rng, limit: SmallLimit, depth: Size) -> Holdings {
+  Lumpy { layout, names } = Lumpy.draw(edit rng, limit, depth)
+  alphabet = icelandic()
+  write_file("arc/.shelves", Catalog { ..empty_catalog(limit), layout }.encode())
+  for name in names { put("arc/{labels.path(alphabet, layout, layout.home(alphabet.key(name)))}", name) }
+  _ = run_ok("tidy arc")
+  Holdings { limit, has_bare_pages: false, titles: Map.of(names, name => (name, name)) }
 }
 
 // Does the part that's done by hand, and returns the command that has to follow. `holdings` becomes

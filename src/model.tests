@@ -1,16 +1,40 @@
 // Runs the real commands on drawn archives, and has a visitor judge the folders after each one.
+import random
 import server/scenarios { read_file }
-import ./actions { Action, SmallLimit, prepare_init }
+import ./actions { Action, SmallLimit, prepare_init, start_lumpy }
 import ./labels { file_name }
 import ./main
 import ./names { Name, Spelling }
-import ./scenes { files, read_tree, run_ok }
+import ./scenes { files, put, read_tree, run_ok }
+import ./trees { expect_largest_parts_stay }
 import ./visitor { Holdings, follow_labels }
 
 fn expect_in_order(holdings: Holdings) {
   holdings.expect_shelved(read_tree())
   for path in files() { expect read_file("arc/{path}") == file_name(path) }
   expect run_ok("tidy arc") == "Moved 0 scans and 0 folders.\n"
+}
+
+// Runs a command, and checks what it moved as well as what it left.
+fn run_and_judge(command: Str, had: Holdings, holdings: Holdings) {
+  before = read_tree()
+  summary = run_ok(command)
+  after = read_tree()
+  expect_in_order(holdings)
+
+  strays = holdings.titles.filter_map((name, title) => {
+    if before.ids.has("{follow_labels(before, title)}/{name}") { none } else { some(name) }
+  })
+
+  expect_largest_parts_stay(before, after, Set.of(strays))
+
+  (was_in, is_in) = (before.folders(), after.folders())
+  moved = before.scans.count(id => is_in.get(id) is some(folder) and folder != was_in[id])
+  expect summary.contains("Moved {moved} scan")
+
+  if command.starts_with("add") and holdings.titles.size == had.titles.size + 1 {
+    holdings.expect_undisturbed(before, after, strays[0])
+  }
 }
 
 // Each scan is found by its name, and by its document's title in another spelling.
@@ -38,10 +62,27 @@ test "the folders are right after every command" (
     _ = run_ok(prepare_init(edit holdings, first.first_items(20)))
     expect_in_order(holdings)
     for action in actions.first_items(12) {
-      _ = run_ok(action.prepare(edit holdings))
-      expect_in_order(holdings)
+      had = copy holdings
+      command = action.prepare(edit holdings)
+      run_and_judge(command, had, holdings)
     }
 
     expect_found(holdings, spelling)
+  })
+}
+
+// Drawn names seldom put a full folder beside a nearly empty one, where an add leads to a join.
+test "an add moves only what it has to, in an archive of uneven folders" (seed: Int)
+    with scenarios {
+  scenarios.run(main.main, autostart: false, () => {
+    var rng = random.new(seed)
+    var holdings = start_lumpy(edit rng, 5 + rng.below(2), 2)
+    for number in 0..4 {
+      had = copy holdings
+      name = "{had.titles.keys()[rng.below(had.titles.size)]}a{number}a"
+      holdings.titles[name] = name
+      put("in", name)
+      run_and_judge("add arc in", had, holdings)
+    }
   })
 }

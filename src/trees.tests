@@ -68,6 +68,11 @@ pub fn Tree.folder_paths(self) -> List<Text> {
   @ids.keys().filter(path => not @scans.has(@ids[path]))
 }
 
+pub fn Tree.scans_below(self, folder: Str) -> List<Text> {
+  inside = join(folder, "")
+  @ids.keys().filter(path => path.starts_with(inside) and @scans.has(@ids[path]))
+}
+
 // Returns the id of the folder that each id is in, which is none for the top of the archive.
 pub fn Tree.folders(self) -> Map<Int, Int?> {
   Map.of_pairs(@ids.map((path, id) => (id, @ids.get(parent(path)))))

@@ -67,3 +67,35 @@ pub fn Holdings.expect_shelved(self, tree: Tree) {
 fn Holdings.is_one_document(self, paths: [Text]) -> Bool {
   Set.of(paths.map(path => @titles[file_name(path)])).size == 1
 }
+
+// Checks what became of each folder when one scan was added to a settled archive. Unless the scan
+// crowded its folder, nothing may move. If it did, only the full folders on the way there may split,
+// and any other may only change by a join that leaves it within two thirds of the limit.
+pub fn Holdings.expect_undisturbed(self, before: Tree, after: Tree, added: Str) {
+  home = follow_labels(before, @titles[added])
+  pages = before.inside(home) + [copy added]
+  if pages.size <= @limit or @is_one_document(pages) {
+    expect after.ids.size == before.ids.size + 1
+    expect before.ids.all((path, id) => after.ids.get(path) == id)
+    return
+  }
+
+  paths = Map.of_pairs(after.ids.map((path, id) => (id, path)))
+  for folder in before.folder_paths() {
+    is_on_the_way = "{home}/".starts_with("{folder}/")
+    if is_on_the_way and before.inside(folder).size >= @limit { continue }
+
+    // Find the folder that has this one's scans now, as many levels above them.
+    scans = before.scans_below(folder)
+    var now: Str = paths[before.ids[scans[0]]]
+    for _ in folder.count("/")..scans[0].count("/") { now = parent(now) }
+    scan_ids = Set.of(after.scans_below(now).map(path => after.ids[path]))
+    expect scans.all(path => scan_ids.has(before.ids[path]))
+
+    if scan_ids.size > scans.size + if is_on_the_way { 1 } else { 0 } {
+      expect 3 * after.inside(now).size <= 2 * @limit
+    } else if not now.is_empty() {
+      expect after.ids[now] == before.ids[folder] and file_name(now) == file_name(folder)
+    }
+  }
+}
