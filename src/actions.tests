@@ -34,7 +34,10 @@ pub fn start_lumpy(edit rng: Rng, limit: SmallLimit, depth: Size) -> Holdings {
   Lumpy { layout, names } = Lumpy.draw(edit rng, limit, depth)
   alphabet = icelandic()
   write_file("arc/.shelves", Catalog { ..empty_catalog(limit), layout }.encode())
-  for name in names { put("arc/{labels.path(alphabet, layout, layout.home(alphabet.key(name)))}", name) }
+  for name in names {
+    put("arc/{labels.path(alphabet, layout, layout.home(alphabet.key(name)))}", name)
+  }
+
   _ = run_ok("tidy arc")
   Holdings { limit, has_bare_pages: false, titles: Map.of(names, name => (name, name)) }
 }

@@ -1,17 +1,23 @@
 // What holds when a run is killed, the power or the disk fails, or two runs meet.
+import random
 import server/scenarios { check_concurrent, main_host, power_loss, run_command }
+import ./actions { Action, SmallLimit, prepare_init, start_lumpy }
+import ./catalog { Catalog }
 import ./labels { file_name, parent }
 import ./main
-import ./scenes { files, init_command, put, run_ok, start_archive }
+import ./names { Name }
+import ./scenes { files, init_command, put, read_tree, run_ok, start_archive }
+import ./visitor { Holdings }
 
 fn on_machine(scene: fn()) { scenarios.run(main.main, autostart: false, scene) }
 
-table Work     | filed: Str          | loose: Str           | command: Str {
-  first_filing | ""                  | "A B D_p1 D_p2 E F"  | "init"
-  split        | "A B D_p1 D_p2 E"   | ""                   | "add arc in/C"
-  new_level    | "A B D_p1 D_p2"     | ""                   | "add arc in/C /tmp/in/Ö"
-  join         | "A B D_p1 D_p2 E F" | ""                   | "remove arc E F A --to out"
-  by_hand      | "A B D_p1 D_p2"     | "Á C E_p1 E_p2 E_p3" | "tidy arc"
+table Work     | limit: Int | filed: Str          | loose: Str           | command: Str {
+  first_filing | 2          | ""                  | "A B D_p1 D_p2 E F"  | "init"
+  split        | 2          | "A B D_p1 D_p2 E"   | ""                   | "add arc in/C"
+  new_level    | 2          | "A B D_p1 D_p2"     | ""                   | "add arc in/C /tmp/in/Ö"
+  join         | 2          | "A B D_p1 D_p2 E F" | ""                   | "remove arc E F A --to out"
+  thin_join    | 3          | "A B D E"           | ""                   | "remove arc A E --to /tmp/out"
+  by_hand      | 2          | "A B D_p1 D_p2"     | "Á C E_p1 E_p2 E_p3" | "tidy arc"
 }
 
 // Returns every path at which the disk has a scan of this name with its contents.
@@ -28,24 +34,33 @@ fn copies_in_archive(name: Str) -> List<Text> {
   copies_of(name).filter(path => path.starts_with("arc/"))
 }
 
-fn expect_found_in_place() {
-  for name in files().map(path => copy file_name(path)) {
+// `misfiled` has the paths of scans that were put in another range's folder by hand. Those can't be
+// found there until a rearrangement has listed them.
+fn expect_found_in_place(misfiled: [Text] = []) {
+  for path in files() {
     // The simulation may cut the power after any command, so look again before each one.
-    if main_host().read_file_bytes("arc/.shelves") is none { return }  // `init` hasn't taken hold.
-    folders = copies_in_archive(name).map(path => "{parent(path)}\n")
-    if not folders.is_empty() { expect folders.has(run_ok("find arc {name}")) }
+    saved = main_host().read_file_bytes("arc/.shelves") else return  // `init` hasn't taken hold.
+    name = file_name(path)
+    copies = copies_in_archive(name)
+    if copies.all(at => misfiled.has(at)) and Catalog.decode(saved)?.unfinished is none { continue }
+    if not copies.is_empty() {
+      expect copies.map(at => "{parent(at)}\n").has(run_ok("find arc {name}"))
+    }
   }
 }
 
-fn survives_faults(work: Work) {
-  if work.command != "init" { start_archive(2, work.filed) }
-  put("arc", work.loose)
-  put("in", "C")
-  put("/tmp/in", "Ö")
-  command = if work.command == "init" { init_command(2) } else { work.command }
-  names = Set.of("{work.filed} {work.loose} C Ö".words().map(name => copy name))
+// Returns the names of the scans on the whole disk.
+fn all_names() -> Set<Text> {
+  paths = main_host().edit_disk(disk => disk.files.keys())
+  Set.of(paths.map(path => copy file_name(path)).filter(name => not name.starts_with(".")))
+}
 
+fn survives_faults(command: Str, misfiled: [Text] = []) {
+  names = all_names()
+  is_archive = main_host().read_file_bytes("arc/.shelves") is not none
+  count = files().size
   result = simulate(() => run_command(command))
+  is_half_added = command.starts_with("add") and result.exit_code != 0 and files().size > count
   if result.exit_code == 0 {
     finished = files()
     power_loss()
@@ -53,27 +68,81 @@ fn survives_faults(work: Work) {
   }
 
   expect names.all(name => copies_of(name).size > 0)
-  expect_found_in_place()
+  expect_found_in_place(misfiled)
 
   // A name that isn't there is given a folder that is, once the archive has any.
-  if work.command != "init" {
-    folders = main_host().edit_disk(disk => disk.folders.keys())
-    expect folders.has(run_command("find arc Ðe").stdout.trim_end())
+  if is_archive {
+    for name in ["Ðe", "0_Ðe"] {
+      folders = main_host().edit_disk(disk => disk.folders.keys())
+      expect folders.has(run_command("find arc {name}").stdout.trim_end())
+    }
   }
 
-  // Running it again finishes the work. It exits with 1 if the first run has moved some of the
-  // scans. A power cut may yet move those back, and leave thin ranges for a tidy to join.
+  // Running it again finishes the work. It exits with 1 if it names a scan that the first run has
+  // moved, which adding a whole folder doesn't. A power cut may yet move those scans back, and
+  // leave thin ranges for a tidy to join.
   again = run_command(command)
   expect again.exit_code <= 1
-  if again.exit_code == 1 { _ = run_ok("tidy arc") }
+  if again.exit_code == 1 or is_half_added { _ = run_ok("tidy arc") }
   expect run_ok("tidy arc") == "Moved 0 scans and 0 folders.\n"
   expect_found_in_place()
   expect names.all(name => copies_of(name).size > 0 and copies_in_archive(name).size <= 1)
+  expect all_names() == names
 }
 
 test "no fault loses or hides a scan, and the next run finishes the work" with scenarios {
   work = each(Work.all)
-  on_machine(() => survives_faults(work))
+  on_machine(() => {
+    if work.command != "init" { start_archive(work.limit, work.filed) }
+    put("arc", work.loose)
+    put("in", "C")
+    put("/tmp/in", "Ö")
+    survives_faults(if work.command == "init" { init_command(work.limit) } else { work.command })
+  })
+}
+
+fn action_survives_faults(action: Action, take holdings: Holdings) {
+  (had, filed) = (copy holdings.titles, files())
+  command = action.prepare(edit holdings)
+  by_hand = files().filter(path => not filed.has(path) and path.has('/'))
+  survives_faults(command, by_hand.map(path => "arc/{path}"))
+
+  // A killed run's last move in or out may not be durable, and the next run can't know of it. So
+  // the outcome is only certain once the power has been cut, and the command has had another turn.
+  power_loss()
+  expect run_command(command).exit_code <= 1
+
+  // A power cut can leave a scan that's being removed under both names, and then it stays.
+  for name, title in had {
+    if copies_of(name).size == 2 and not copies_in_archive(name).is_empty() {
+      holdings.titles[name] = title
+    }
+  }
+
+  holdings.expect_shelved(read_tree())
+}
+
+type FewNames = List<Name> where it.size <= 12
+
+test "no fault loses or hides a scan of a drawn archive, whatever is being done to it" (
+  limit: SmallLimit,
+  has_bare_pages: Bool,
+  first: FewNames,
+  action: Action,
+) with scenarios {
+  on_machine(() => {
+    var holdings = Holdings { limit, has_bare_pages }
+    _ = run_ok(prepare_init(edit holdings, first))
+    action_survives_faults(action, holdings)
+  })
+}
+
+test "no fault loses or hides a scan of an archive with several levels" (seed: Int, action: Action)
+    with scenarios {
+  on_machine(() => {
+    var rng = random.new(seed)
+    action_survives_faults(action, start_lumpy(edit rng, 3 + rng.below(2), 2))
+  })
 }
 
 table Racer      | command: Str {

@@ -69,8 +69,8 @@ fn Holdings.is_one_document(self, paths: [Text]) -> Bool {
 }
 
 // Checks what became of each folder when one scan was added to a settled archive. Unless the scan
-// crowded its folder, nothing may move. If it did, only the full folders on the way there may split,
-// and any other may only change by a join that leaves it within two thirds of the limit.
+// crowded its folder, nothing may move. If it did, only the full folders on the way there may
+// split, and any other may only change by a join that leaves it within two thirds of the limit.
 pub fn Holdings.expect_undisturbed(self, before: Tree, after: Tree, added: Str) {
   home = follow_labels(before, @titles[added])
   pages = before.inside(home) + [copy added]
