@@ -93,6 +93,9 @@ fn restore_if_missing(top: io.Folder, folder: Str) {
 }
 
 fn move_scans(top: io.Folder, from: Str, to: Str, names: [Text], edit report: Report) {
+  // A scan keeps its name when it moves to another range.
+  claim before io.Folder.rename_new(_, name, new_name, _, _) { new_name == name }
+
   if top.stat(from) is none { return }
   restore_if_missing(top, to)
   target = top.subfolder(to)
