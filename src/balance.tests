@@ -206,6 +206,27 @@ test "a new scan leads to no split or join that isn't needed" (seed: Int) {
   }
 }
 
+test "a scan that comes and goes doesn't undo its split, unless it had a range to itself" (
+  seed: Int,
+) {
+  limit = each(2, 3, 4, 5, 10)
+  var rng = random.new(seed)
+  sample = Lumpy.draw(edit rng, limit, 1)
+  documents = documents_of(sample.names)
+  layout = balanced(sample.layout, documents, limit)
+  for name in sample.names {
+    more = documents_of(sample.names + ["{name}a"])
+    after = balanced(layout, more, limit)
+    if entries_in(after.range(after.home(icelandic().key("{name}a"))), 0, after, more) == 1 {
+      continue
+    }
+
+    cuts = after.levels[0].starts.filter(start => not layout.levels[0].starts.has(start))
+    without = balanced(after, documents, limit)
+    expect cuts.all(cut => without.levels[0].starts.has(cut))
+  }
+}
+
 test "the part of a split that's thin with its neighbor joins it, and the other part doesn't" {
   layout = layout_of([starts("D L")])
   expect balanced(layout, words("A D E F G H I J L"), 6) == layout_of([starts("G L")])
