@@ -28,12 +28,8 @@ pub fn balanced(take layout: Layout, documents: [Document], limit: Limit) -> Lay
 
   var levels = take layout.levels
   loop {
-    invariant if is_settled { levels == given }
-
     // Joins go first, since they may leave nothing to split.
-    while join_thin(edit levels, documents, limit) {
-      invariant if is_settled { levels == given }
-    }
+    while join_thin(edit levels, documents, limit) {}
 
     if not split_lowest(edit levels, documents, limit) { return Layout { levels } }
   }
@@ -78,13 +74,10 @@ fn by_range(level: Level, items: [Item]) -> List<[Item]> {
 
   var groups = List<[Item]>(), first: Size = 0
   for at, next_start in level.starts[1..] {
-    invariant groups.size == at and first <= items.size
-    invariant every index in 0..at { groups[index] == held(level, index, items) }
     invariant every i in 0..items.size { (i < first) == (items[i].key < level.starts[at]) }
 
     var end = first
     while end < items.size and items[end].key < next_start { end += 1 }
-    prove every i in 0..items.size { (i < end) == (items[i].key < next_start) }
     proof held_is_run(level, at, items, first, end)
     groups.push(items[first..end])
     first = end
@@ -107,9 +100,6 @@ fn split_lowest(edit levels: List<Level>, documents: [Document], limit: Limit) -
   claim if not result { levels == old levels }
 
   for at in 0..levels.size {
-    invariant levels == old levels
-    invariant every below in 0..at { level_fits(levels, below, documents, limit) }
-
     items = items_at(at, levels, documents)
     new_level = split(levels[at], items, limit)
     proof crowded_level(items, at, levels, documents, limit)
@@ -139,12 +129,6 @@ fn split(level: Level, items: [Item], limit: Limit) -> Level {
 
   var starts = List<Key>()
   for index, group in by_range(level, items) {
-    invariant every done in 0..index { starts.has(level.starts[done]) }
-    invariant every done in 0..index {
-      overflows(held(level, done, items), limit)
-        or has_range(starts + level.starts[index..], level.starts[done], level.starts.get(done + 1))
-    }
-
     invariant starts.size >= index
       and (starts.size == index) == has_room(level, index, items, limit)
 
@@ -220,7 +204,6 @@ fn join_thin(edit levels: List<Level>, documents: [Document], limit: Limit) -> B
 
   var has_changed = false
   for at in reverse 0..levels.size {
-    invariant levels.size == (old levels).size
     invariant if not has_changed { levels == old levels }
     invariant has_changed
       == not every done in at..levels.size { level_is_joined(old levels, done, documents, limit) }
@@ -290,10 +273,6 @@ fn join(level: Level, above: Level, loads: [Load], limit: Limit) -> Level {
     invariant if starts.size == index { joined == loads[index - 1] }
     invariant joined.entries >= loads[index - 1].entries
       and (joined.has_scans or not loads[index - 1].has_scans)
-    invariant every start in starts { level.starts.has(start) }
-    invariant every done in 1..index {
-      starts.has(level.starts[done]) or is_thin_at(level, done, above, loads, limit)
-    }
 
     (start, load) = (level.starts[index], loads[index])
     if are_thin(joined, load, limit) and not above.has_start(start) {
@@ -302,7 +281,6 @@ fn join(level: Level, above: Level, loads: [Load], limit: Limit) -> Level {
         has_scans: joined.has_scans or load.has_scans,
       }
 
-      prove is_thin_run(loads[first..index + 1], limit)
       proof thin_run_grows(level, first, index, starts, loads, limit)
     } else {
       starts.push(start)

@@ -85,7 +85,6 @@ fn earlier_paths(folder: Str, stages: [Stage]) -> List<Text> {
 
   var paths: List<Text> = [folder]
   for at, stage in reverse stages {
-    invariant paths.size > 0 and paths[0] == folder
     invariant every trail: List<Text> {
       if is_trail(trail, folder, stages) {
         paths[paths.size - 1] == trail[at]
@@ -105,9 +104,7 @@ fn path_before(stage: Stage, folder: Str) -> Text? {
     if leads(stage, was, folder) { (result else folder) == was }
   }
 
-  for at, step in stage {
-    invariant every done in stage[..at] { not arrives_at(done, folder) }
-
+  for step in stage {
     :move_folder(from, to) = step else continue
     rest = folder.strip_prefix(to) else continue
     if rest.is_empty() or rest.starts_with("/") { return "{from}{rest}" }
@@ -123,14 +120,10 @@ fn possible_folders(folder: Str, stages: [Stage]) -> List<Text> {
 
   var paths = earlier_paths(folder, stages)
   first = copy paths[paths.size - 1]
-  spec earlier = paths
   for at, stage in stages {
-    invariant every path in earlier { paths.has(path) }
     invariant every done in stages[..at] { has_sources(paths, done, first) }
 
     for step_at, step in stage {
-      invariant every path in earlier { paths.has(path) }
-      invariant every done in stages[..at] { has_sources(paths, done, first) }
       invariant has_sources(paths, stage[..step_at], first)
 
       if step is :move_scans(from, to, _) and to == first { paths.push(from) }

@@ -117,18 +117,10 @@ fn pair_up(before: Level, after: Level, savings: Savings) -> List<Size?> {
       (savings.get(pairs[done]) else 0) >= (savings.get(pairs[at]) else 0)
     }
 
-    if is_used[old_index] or sources[new_index] is not none {
-      prove saves_as_much(sources, pairs[at], savings)
-      continue
-    }
+    if is_used[old_index] or sources[new_index] is not none { continue }
 
-    spec was = sources
     sources[new_index] = old_index
     is_used[old_index] = true
-    prove saves_as_much(sources, pairs[at], savings)
-    prove every done in 0..at { saves_as_much(sources, pairs[done], savings) } by {
-      still_saves(was, sources, pairs[done], savings)
-    }
   }
 
   sources
@@ -157,12 +149,6 @@ fn overlapping_pairs(before: Level, after: Level) -> List<(Size, Size)> {
   }
 
   for index, start in after.starts {
-    invariant every pair in pairs {
-      pair.0 < before.starts.size
-        and pair.1 < after.starts.size
-        and overlap(before, pair.0, after, pair.1)
-    }
-
     invariant every to in 0..after.starts.size {
       every from in 0..before.starts.size {
         if after.holds(to, before.starts[from])

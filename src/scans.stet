@@ -58,8 +58,6 @@ pub proof fn pages_fit_together(
   prove every index in 0..after.levels[0].starts.size {
     is_well_filled(after.levels[0], index, documents, keys, limit)
   } by {
-    prove level_fits(after.levels, 0, documents, limit)
-    prove fits(after.levels, 0, index, documents, limit)
     fitting_is_well_filled(after.levels[0], index, documents, keys, limit)
   }
 }

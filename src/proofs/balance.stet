@@ -120,11 +120,6 @@ proof fn thin_level(
   require if at + 1 < levels.size { above == levels[at + 1] } else { above.starts.size == 1 }
   claim none_thin(levels[at], loads.size, above, loads, limit)
     == level_is_joined(levels, at, documents, limit)
-
-  prove every index in 1..loads.size {
-    is_thin_at(levels[at], index, above, loads, limit)
-      == should_join(levels, at, index, documents, limit)
-  }
 }
 
 // At most one of these ranges has scans, or those that do fill at most two thirds of the limit.
@@ -158,14 +153,4 @@ proof fn thin_run_grows(
   require joins_are_thin(level, count, starts, loads, limit) and starts.has(level.starts[first])
   require is_thin_run(loads[first..count + 1], limit)
   claim joins_are_thin(level, count + 1, starts, loads, limit)
-
-  prove every later in first..count + 1 { is_thin_run(loads[later..count + 1], limit) } by {
-    prove loads[first..count + 1] == loads[first..later] + loads[later..count + 1]
-    end_of_thin_run(loads[first..later], loads[later..count + 1], limit)
-  }
-}
-
-proof fn end_of_thin_run(front: [Load], back: [Load], limit: Int) {
-  require is_thin_run(front + back, limit) and every load in front { load.entries >= 0 }
-  claim is_thin_run(back, limit)
 }

@@ -20,12 +20,6 @@ spec fn is_pairing(sources: [Size?], before: Level, after: Level) -> Bool {
   }
 }
 
-proof fn still_saves(was: [Size?], now: [Size?], pair: (Size, Size), savings: Savings) {
-  require saves_as_much(was, pair, savings) and was.size == now.size
-  require every to in 0..was.size { was[to] is none or now[to] == was[to] }
-  claim saves_as_much(now, pair, savings)
-}
-
 spec fn saves_most(sources: [Size?], before: Level, after: Level, savings: Savings) -> Bool {
   every to in 0..after.starts.size {
     every from in 0..before.starts.size {
@@ -41,10 +35,5 @@ proof fn same_ranges_stay(sources: [Size?], before: Level, after: Level, savings
   if before != after { return }
   prove every to in 0..sources.size {
     if sources[to] is some(from) { from == to }
-  }
-
-  prove every index in 0..sources.size { sources[index] == index } by {
-    prove overlap(before, index, after, index)
-    prove saves_as_much(sources, (index, index), savings)
   }
 }

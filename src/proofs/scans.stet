@@ -13,16 +13,6 @@ proof fn fitting_is_well_filled(
   claim is_well_filled(level, index, documents, keys, limit)
 
   all_pages_count(documents, keys, level, index)
-  inside = documents.filter(document => level.holds(index, document.key))
-  if inside.size == 1 {
-    prove every document in documents {
-      if level.holds(index, document.key) { inside.has(document) }
-    }
-
-    prove every key in keys {
-      if level.holds(index, key) { key == inside[0].key }
-    }
-  }
 }
 
 proof fn all_pages_count(documents: [Document], keys: [[u8]], level: Level, index: Int) {
