@@ -2,7 +2,7 @@
 import random { Rng }
 import server/scenarios { main_host, read_file, remove_file, write_file }
 import ./catalog { Catalog }
-import ./labels { file_name, join }
+import ./labels { file_name, join, parent }
 import ./names { Name }
 import ./samples { Lumpy, empty_catalog, icelandic }
 import ./scenes { files, init_command, put, read_tree, run_ok }
@@ -20,6 +20,7 @@ pub type Action =
   | drop_at_top(Name)
   | drop_anywhere(Name, folder: u8)
   | misfile(scan: u8, folder: u8)
+  | remove_beside_misfiled(scan: u8, misfiled: u8)
   | delete_by_hand(scan: u8, count: SmallLimit)
   | change_limit(SmallLimit)
 
@@ -57,10 +58,13 @@ pub fn Action.prepare(self, edit holdings: Holdings) -> Text {
     :drop_at_top(name) => create(edit holdings, "arc", name)
     :drop_anywhere(name, folder) => create(edit holdings, folder_at(folder), name)
     :misfile(scan, folder) => for path in scans_from(scan, 1) {
-      (name, to) = (file_name(path), folder_at(folder))
-      if is_folder(join(to, name)) { continue }
-      remove_file("arc/{path}")
-      put(to, name)
+      move_by_hand(path, folder_at(folder))
+    }
+    // Unlike a tidy, this reads only a few folders, and the misfiled scan has to lead it to its
+    // home.
+    :remove_beside_misfiled(scan, misfiled) => if scans_from(scan, 1) is [path] {
+      move_by_hand(scans_from(misfiled, 1)[0], "arc/{parent(path)}")
+      return prepare_remove(edit holdings, [path])
     }
     :delete_by_hand(scan, count) => for path in scans_from(scan, count) {
       remove_file("arc/{path}")
@@ -80,6 +84,12 @@ fn create(edit holdings: Holdings, folder: Str, name: Name) {
   if holdings.titles.has(name.text()) or is_folder(join(folder, name.text())) { return }
   put(folder, name.text())
   holdings.titles[name.text()] = name.document(holdings.has_bare_pages)
+}
+
+fn move_by_hand(path: Str, to: Str) {
+  if is_folder(join(to, file_name(path))) { return }
+  remove_file("arc/{path}")
+  put(to, file_name(path))
 }
 
 fn prepare_add(edit holdings: Holdings, names: [Name]) -> Text {

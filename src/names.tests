@@ -1,21 +1,12 @@
 // Drawn names for scans. Each is built from its document's title, so no code has to read one back.
 import unicode
 
-// Few enough that titles often meet, or begin alike. The second spelling has separate accents.
-table Word | plain: Str | separate: Str {
-  a        | "a"        | "a"
-  jon      | "jón"      | "jo\u{301}n"
-  gap      | " "        | " "
-  orn      | "örn"      | "o\u{308}rn"
-  year     | "1703"     | "1703"
-  thora    | "þóra"     | "þo\u{301}ra"
-  asa      | "ása"      | "a\u{301}sa"
-  ari      | "ari"      | "ari"
-  eyth     | "eyþ"      | "eyþ"
-  david    | "davíð"    | "davi\u{301}ð"
-  z        | "z"        | "z"
-  aegir    | "ægir"     | "ægir"
-}
+// Few enough that titles often meet, or begin alike.
+const words: List<Text> = [
+  "a", "jón", " ", "örn", "1703", "þóra", "ása", "ari", "eyþ", "davíð", "z", "ægir",
+]
+
+type Word = Int where 0 <= it < 12
 
 table Mark | before: Str | after: Str {
   p        | "_p"        | ""
@@ -33,6 +24,13 @@ table Extension | text: Str {
   jp2           | ".JP2"
 }
 
+const separate_accents: List<(Text, Text)> = [
+  ("á", "a\u{301}"),
+  ("í", "i\u{301}"),
+  ("ó", "o\u{301}"),
+  ("ö", "o\u{308}"),
+]
+
 pub data Spelling { is_upper: Bool, has_separate_accents: Bool, has_dashes: Bool }
 
 type MoreWords = List<Word> where it.size <= 2
@@ -49,14 +47,14 @@ pub data Name {
 
 // Returns the title in lower case, with whole accents and single spaces.
 pub fn Name.title(self) -> Text {
-  title = ([@first] + @more).map(word => word.plain).join("").words().list().join(" ")
+  title = ([@first] + @more).map(word => words[word]).join("").words().list().join(" ")
   if title.is_empty() { "b" } else { title }
 }
 
 pub fn Spelling.of(self, title: Str) -> Text {
   var text = title.replace(" ", if @has_dashes { "-–" } else { "_" })
   if @has_separate_accents {
-    for word in Word.all { text = text.replace(word.plain, word.separate) }
+    for (whole, separate) in separate_accents { text = text.replace(whole, separate) }
   }
 
   if @is_upper { unicode.upper(text) } else { text }
@@ -64,7 +62,7 @@ pub fn Spelling.of(self, title: Str) -> Text {
 
 pub fn Name.text(self) -> Text {
   page = if @mark is :unpaged { "" } else { "{@mark.before}{@page}{@mark.after}" }
-  "{@spelling.of(@title())}{page}{@extension.text}"
+  @spelling.of(@title() + page) + @extension.text
 }
 
 // Returns the title of the document that the scan is a page of.
