@@ -12,6 +12,11 @@
   It can't if the split leaves that scan alone in its range, as one beside a document that fills a
   folder does, since an empty range is always joined. At a limit of 2 only empty ranges are thin, so
   an archive that shrinks may keep levels of folders that hold one range each.
+- **May a label be longer, to keep the archive shallow?** Here it may, but only where three ranges
+  are cut at a limit of 2. By labels alone, names that arrive in order could add a level each.
+- **Does a lookup have to find a scan that was misfiled by hand?** Here only if it's in a folder above
+  its range, or a rearrangement has listed it. Otherwise `find` would have to read every folder for a
+  name that isn't there. It says where the scan belongs, and the next `tidy` moves it there.
 
 ## Rules that must always hold
 1. No scan is ever lost, overwritten or renamed, even if the power fails.
@@ -31,6 +36,8 @@
 - An extension is up to five ASCII letters and digits, of which the first is a letter.
 - A range is cut in its middle third if it can be, at the place that gives the shortest label. But
   three ranges, at a limit of 2, are cut so that the one that's likelier to split next is left alone.
+- If part of a split range joins a neighbor, it may move to that neighbor's folder even though it's
+  larger, since a larger part still keeps the folder that it came from.
 - Only neighbors in the same folder are joined. Scans are all on the lowest level, and never at the top.
 - In a label, `#` and `…` stand for what comes before and after the alphabet, `_` for a final space,
   and `[hex]` for a character that can't be shown. A side of over 60 bytes is shortened, and tagged.
@@ -41,6 +48,9 @@
 - If a folder still has something in it when its range is joined away, it moves to `(set aside)`.
 - A range's folder that has gone missing is made again, empty, with a notice.
 - If something else has a name that a range needs, the rearrangement stops until it's moved.
+- An interrupted `add`, `remove` or change of limit may leave ranges thin or crowded, until a `tidy`.
+- After a power cut, a scan that was being added or removed, or has just been added, may be both in
+  the archive and outside it.
 - While a folder is changing, it may briefly have ` (new)` after its label.
 - A document's pages move one at a time, so after an interruption they may be in two folders until
   the next change. `find` then prints both for the document, and the right one for each page.

@@ -39,6 +39,6 @@ spec fn overlap(before: Level, from: Int, after: Level, to: Int) -> Bool {
   before.holds(from, after.starts[to]) or after.holds(to, before.starts[from])
 }
 
-pub spec fn is_unchanged(sources: [Size?], level: Level) -> Bool {
+spec fn is_unchanged(sources: [Size?], level: Level) -> Bool {
   sources.size == level.starts.size and every index in 0..sources.size { sources[index] == index }
 }
