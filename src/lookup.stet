@@ -18,7 +18,11 @@ pub fn find(archive: Archive, name: Str) -> Answer {
   // A name is only said to be in a folder where it, or a page of its document, has been seen.
   claim if succeeds and result is :found(folders) {
     folders.size > 0 and every folder in folders {
-      Archive.has_scan(_, folder, name) returned true or has_page(_, folder, _) returned true
+      Archive.has_scan(_, folder, name) returned true
+        or any has_page(_, seen_in, document) returned true {
+          seen_in == folder
+            and (document == archive.key(name) or document == archive.alphabet.key(name))
+        }
     }
   }
 
