@@ -219,3 +219,13 @@ test "with bare page numbers, a title that ends in a number is still found" with
     expect run_ok("find arc {each("Bók_1801", "Bók_1801_7.jpg")}") == "arc/Bók 18 – Ö\n"
   })
 }
+
+test "a scan in a folder above its range stays in the archive when that folder goes"
+    with scenarios {
+  on_machine(() => {
+    start_archive(2, "A B D E F G H I")
+    put("arc/A – É", "Bera")
+    _ = run_ok("remove arc A B D E --to out")
+    expect files().has("{run_ok("find arc Bera").trim_prefix("arc/").trim_end()}/Bera")
+  })
+}
