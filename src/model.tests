@@ -2,7 +2,7 @@
 import random
 import server/scenarios { read_file }
 import ./actions { Action, SmallLimit, prepare_init, start_lumpy }
-import ./labels { file_name }
+import ./labels { file_name, parent }
 import ./main
 import ./names { Name, Spelling }
 import ./scenes { files, put, read_tree, run_ok }
@@ -84,5 +84,44 @@ test "an add moves only what it has to, in an archive of uneven folders" (seed: 
       put("in", name)
       run_and_judge("add arc in", had, holdings)
     }
+  })
+}
+
+fn expect_all_in_sight() {
+  for path in files() {
+    expect run_ok("find arc {file_name(path)}") == "arc/{parent(path)}\n"
+  }
+}
+
+// Unlike a tidy, an add or a remove reads only some of the folders.
+test "no add or remove hides a scan that's waiting in a folder above its range" (seed: Int)
+    with scenarios {
+  scenarios.run(main.main, autostart: false, () => {
+    var rng = random.new(seed)
+    var holdings = start_lumpy(edit rng, 2 + rng.below(2), 2)
+    filed = files()
+    for path in filed {
+      name = "{file_name(path)}b"
+      put("arc/{parent(parent(path))}", name)
+      holdings.titles[name] = name
+    }
+
+    first = rng.below(filed.size)
+    names = filed[first..].first_items(1 + rng.below(6)).map(path => copy file_name(path))
+    if each(true, false) {
+      for name in names { _ = holdings.titles.swap_remove(name) }
+      _ = run_ok("remove arc {names.join(" ")} --to out")
+    } else {
+      for name in names {
+        put("in", "{name}a")
+        holdings.titles["{name}a"] = "{name}a"
+      }
+
+      _ = run_ok("add arc in")
+    }
+
+    expect_all_in_sight()
+    _ = run_ok("tidy arc")
+    expect_in_order(holdings)
   })
 }
