@@ -99,10 +99,11 @@ fn scans_in(archive: Archive, folder: Place?) -> List<Scan> {
 }
 
 // Reads the folders on both sides of each boundary that `after` adds or removes, since those may
-// have become thin neighbors. Returns false if they had all been read.
+// have become thin neighbors, and the folders of ranges that it changes. Returns false if they had
+// all been read.
 pub fn Survey.widen(edit self, archive: Archive, after: Layout, edit report: Report) -> Bool {
   before = archive.catalog.layout
-  var changed = List<Place?>()
+  var changed = changed_folders_of_ranges(before, after)
   for (one, other) in [(before, after), (after, before)] {
     for level, ranges in one.levels {
       for start in ranges.starts[1..] {
@@ -115,6 +116,21 @@ pub fn Survey.widen(edit self, archive: Archive, after: Layout, edit report: Rep
   count = @folders.size
   @read(archive, changed, edit report)
   @folders.size > count
+}
+
+// A scan that was put in one of these by hand has to be filed now. Afterward the folder may be
+// gone, or no longer above the scan's range, where a lookup would see it.
+fn changed_folders_of_ranges(before: Layout, after: Layout) -> List<Place?> {
+  var places = List<Place?>()
+  for level in 1..before.depth() {
+    for index, start in before.levels[level].starts {
+      is_kept = after.levels.get(level) is some(same)
+        and same.range(same.locate(start)) == before.levels[level].range(index)
+      if not is_kept { places.push(Place { level, index }) }
+    }
+  }
+
+  places
 }
 
 // Returns the indexes of the folders of scans that haven't been read.
