@@ -229,3 +229,16 @@ test "a scan in a folder above its range stays in the archive when that folder g
     expect files().has("{run_ok("find arc Bera").trim_prefix("arc/").trim_end()}/Bera")
   })
 }
+
+test "a scan that's dropped in during an interruption is filed, even if its folder goes"
+    with scenarios {
+  on_machine(() => {
+    start_archive(2, "A B D E F G H I")
+    write_file("arc/A – G", "")
+    expect run_command("remove arc A B D E --to out").stderr.contains("is in the way")
+    remove_file("arc/A – G")
+    put("arc/F – Ö", "Örn")
+    _ = run_ok("tidy arc")
+    expect files().has("{run_ok("find arc Örn").trim_prefix("arc/").trim_end()}/Örn")
+  })
+}
