@@ -1,16 +1,31 @@
 // Drawn rearrangements, for the tests of what's planned and of what's found meanwhile.
 import random
+import ./archive { Archive }
 import ./balance { Limit, balanced }
+import ./catalog { Catalog }
 import ./labels
 import ./layout { Layout, Place }
 import ./plan { Stage }
-import ./samples { Lumpy, icelandic }
+import ./samples { Lumpy, empty_catalog, icelandic }
 import ./scans { Scan, documents_of }
+import ./trees { Tree }
 
 // `scans` are in the folders of `before`.
 pub data Change { before: Layout, after: Layout, scans: List<Scan> }
 
 pub fn Change.stages(self) -> List<Stage> { plan.stages(icelandic(), @before, @after, @scans, []) }
+
+// Makes the archive arc/ as it is before the change. Each scan holds its own name.
+pub fn Change.create_archive(self) -> Archive {
+  archive = Archive.create("arc", Catalog { ..empty_catalog(4), layout: @before })
+  tree = Tree.of(@before, @scans)
+  for path in tree.folder_paths() { archive.top.make_folders(path, durable: false) }
+  for path in tree.scans_below("") {
+    archive.top.save(path, labels.file_name(path), durable: false)
+  }
+
+  archive
+}
 
 fn layout_for(from: Layout, names: [Text], limit: Limit) -> Layout {
   alphabet = icelandic()

@@ -1,7 +1,8 @@
 import file_details
 import system { FakeDisk }
 import ./archive { is_scan }
-import ./samples { empty_catalog, layout_of }
+import ./changes { Sketch }
+import ./samples { empty_catalog, icelandic, layout_of }
 
 with Fs, Disk, FileInfo, FileControl = FakeDisk.new()
 
@@ -66,4 +67,16 @@ test "a dropped folder that isn't empty is set aside" {
   rearrange(edit archive, Layout.single(), [stage], edit report)
   expect files(archive) == ["(set aside)/1/note", "(set aside)/2/note"]
   expect archive.top.list_names() == ["(set aside)", ".shelves"]
+}
+
+test "scans that the plan doesn't know of stay where a tidy will see them" (sketch: Sketch) {
+  change = sketch.change()
+  var archive = change.create_archive(), report = Report {}
+  folders = labels.all_paths(icelandic(), change.before).flat_map(level => level)
+  for number, folder in folders { archive.top.save("{folder}/late {number}", "") }
+  rearrange(edit archive, change.after, change.stages(), edit report)
+
+  ranges = labels.all_paths(icelandic(), change.after).flat_map(level => level)
+  expect files(archive).size == change.scans.size + folders.size and not report.has_problems
+  for path in files(archive) { expect parent(path) == "" or ranges.has(parent(path)) }
 }
