@@ -45,7 +45,8 @@
   and left alone, and `add` can take the scans from such a folder.
 - Two scans can't have the same name. The second is reported, and stays where it is.
 - A file that's still open for writing isn't added, or filed from the top, until it's closed.
-- If a folder still has something in it when its range is joined away, it moves to `(set aside)`.
+- If a folder still has something in it when its range is joined away, any scans move to the top of
+  the archive, for a `tidy` to file. The folder moves to `(set aside)` with whatever else it has.
 - A range's folder that has gone missing is made again, empty, with a notice.
 - If something else has a name that a range needs, the rearrangement stops until it's moved.
 - An interrupted `add`, `remove` or change of limit may leave ranges thin or crowded, until a `tidy`.

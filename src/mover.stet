@@ -3,7 +3,7 @@
 // The catalog lists the steps before any is taken. A stage is crossed off only once its work is
 // durable, so the next run has just the first one to repeat.
 import io
-import ./archive { Archive }
+import ./archive { Archive, is_scan }
 import ./catalog { Catalog, Rearrangement }
 import ./labels { join, parent }
 import ./layout { Layout }
@@ -69,7 +69,7 @@ fn do_stage(top: io.Folder, stage: Stage, edit report: Report) {
         losing.add(parent(from))
       }
       :drop_folder(path) => {
-        drop_folder(top, path)
+        drop_folder(top, path, edit report)
         losing.add(parent(path))
       }
     }
@@ -137,15 +137,34 @@ fn move_folder(top: io.Folder, from: Str, to: Str, edit report: Report) {
   report.folders_moved += 1
 }
 
-// If anything else has been put in the folder, it's set aside whole.
-fn drop_folder(top: io.Folder, path: Str) {
-  if top.remove_folder_if_empty(path, durable: false) or not top.exists(path) { return }
-  top.make_folders(set_aside_folder)
-  var number = 1
-  while top.exists(join(set_aside_folder, "{number}")) { number += 1 }
-  aside = join(set_aside_folder, "{number}")
+// If anything but scans has been put in the folder, it's set aside whole.
+fn drop_folder(top: io.Folder, path: Str, edit report: Report) {
+  if top.remove_folder_if_empty(path, durable: false) { return }
+  found = top.stat(path) else return
+  if found.kind is :folder {
+    move_scans_to_top(top, path, edit report)
+    if top.remove_folder_if_empty(path, durable: false) { return }
+  }
+
+  aside = free_place_aside(top)
   top.rename_new(path, aside)
   notice(
     "{top.name_of(path)} wasn't empty when its range was joined, and is now {top.name_of(aside)}"
   )
+}
+
+// These scans aren't in the plan. At the top a lookup sees them, and the next tidy files them.
+fn move_scans_to_top(top: io.Folder, from: Str, edit report: Report) {
+  claim before io.Folder.rename_new(_, name, new_name, _, _) { new_name == name }
+
+  names = top.list(from).filter(is_scan).map(entry => entry.name)
+  move_names(top.subfolder(from), top, names, edit report)
+  top.sync()
+}
+
+fn free_place_aside(top: io.Folder) -> Text {
+  top.make_folders(set_aside_folder)
+  var number = 1
+  while top.exists(join(set_aside_folder, "{number}")) { number += 1 }
+  join(set_aside_folder, "{number}")
 }

@@ -1,6 +1,5 @@
 import file_details
 import system { FakeDisk }
-import ./archive { is_scan }
 import ./changes { Sketch }
 import ./samples { empty_catalog, icelandic, layout_of }
 
@@ -60,13 +59,13 @@ test "something in the way stops the work until it's moved" {
   expect files(archive) == ["kept/c", "new/a", "other"] and archive.catalog.unfinished is none
 }
 
-test "a dropped folder that isn't empty is set aside" {
-  var archive = archive_with(["x/note", "y/note"]), report = Report {}
+test "a dropped folder that has more than scans in it is set aside" {
+  var archive = archive_with(["x/box/note", "x/scan", "y/box/note"]), report = Report {}
   archive.top.make_folders("z")
   stage: Stage = [:drop_folder("x"), :drop_folder("y"), :drop_folder("z")]
   rearrange(edit archive, Layout.single(), [stage], edit report)
-  expect files(archive) == ["(set aside)/1/note", "(set aside)/2/note"]
-  expect archive.top.list_names() == ["(set aside)", ".shelves"]
+  expect files(archive) == ["(set aside)/1/box/note", "(set aside)/2/box/note", "scan"]
+  expect archive.top.list_names() == ["(set aside)", ".shelves", "scan"]
 }
 
 test "scans that the plan doesn't know of stay where a tidy will see them" (sketch: Sketch) {
