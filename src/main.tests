@@ -242,3 +242,13 @@ test "a scan that's dropped in during an interruption is filed, even if its fold
     expect files().has("{run_ok("find arc Örn").trim_prefix("arc/").trim_end()}/Örn")
   })
 }
+
+test "a join doesn't swap a scan for a second one of its name" with scenarios {
+  on_machine(() => {
+    start_archive(6, "Ari Bera Dóra Kári Lára Már Örn")
+    write_file("arc/K – Ö/Ari", "another")
+    result = run_command("remove arc Bera Dóra Kári --to out")
+    expect read_file("arc/A – Ö/Ari") == "Ari"
+    expect result.exit_code == 1 and read_file("arc/(set aside)/1/Ari") == "another"
+  })
+}
