@@ -1,6 +1,6 @@
 import file_details
 import system { FakeDisk }
-import ./changes { Sketch }
+import ./changes { Change, Sketch }
 import ./samples { empty_catalog, icelandic, layout_of }
 
 with Fs, Disk, FileInfo, FileControl = FakeDisk.new()
@@ -78,4 +78,25 @@ test "scans that the plan doesn't know of stay where a tidy will see them" (sket
   ranges = labels.all_paths(icelandic(), change.after).flat_map(level => level)
   expect files(archive).size == change.scans.size + folders.size and not report.has_problems
   for path in files(archive) { expect parent(path) == "" or ranges.has(parent(path)) }
+}
+
+test "each scan reaches its range whatever else has its name, and no file is lost" (seed: Int) {
+  change = Change.draw(seed, each(2, 3))
+  var archive = change.create_archive(), report = Report {}
+  folders = labels.all_paths(icelandic(), change.before)[0]
+  for scan in change.scans {
+    home = change.before.home(scan.key).index
+    for folder in folders[max(home - 1, 0)..].first_items(3) {
+      path = join(folder, scan.name)
+      if not archive.top.exists(path) { archive.top.save(path, "another", durable: false) }
+    }
+  }
+
+  count = files(archive).size
+  rearrange(edit archive, change.after, change.stages(), edit report)
+  expect files(archive).size == count
+  for scan in change.scans {
+    home = archive.path(change.after.home(scan.key))
+    expect archive.top.read_text(join(home, scan.name)) == scan.name
+  }
 }
