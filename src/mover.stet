@@ -31,8 +31,36 @@ pub fn rearrange(
 
   from = archive.catalog.layout
   if stages.is_empty() and layout == from { return }
+  clear_the_way(archive.top, stages, edit report)
   archive.save(Catalog { ..archive.catalog, layout, unfinished: Rearrangement { from, stages } })
   finish(edit archive, edit report)
+}
+
+// This comes before the steps are saved. After that, what is found at the end of a step may be the
+// work of a run that was interrupted.
+fn clear_the_way(top: io.Folder, stages: [Stage], edit report: Report) {
+  for stage in stages {
+    for step in stage {
+      if step is :move_scans(_, to, names) { set_aside_namesakes(top, to, names, edit report) }
+    }
+  }
+}
+
+// A stray file mustn't take the place of the scan that the archive has under its name.
+fn set_aside_namesakes(top: io.Folder, folder: Str, names: [Text], edit report: Report) {
+  claim before io.Folder.rename_new(_, name, new_name, _, _) { new_name == name }
+
+  if top.stat(folder)?.kind != :folder { return }
+  target = top.subfolder(folder)
+  for name in names {
+    if target.stat(name)?.kind != :file { continue }
+    aside = free_place_aside(top)
+    top.make_folders(aside)
+    target.rename_new(name, name, into: top.subfolder(aside))
+    report.problem(
+      "{target.name_of(name)} is now in {top.name_of(aside)}, to make way for the scan of that name"
+    )
+  }
 }
 
 // Does what's left of the archive's rearrangement, if it has one.

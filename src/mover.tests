@@ -24,6 +24,13 @@ fn split() -> List<Stage> {
   [[:make_folder("new")], [:move_scans("old", "new", ["a", "b"])], [:move_folder("old", "kept")]]
 }
 
+// Carries on with stages that an earlier run has saved.
+fn resume(edit archive: Archive, take stages: List<Stage>, edit report: Report) {
+  unfinished = Rearrangement { from: archive.catalog.layout, stages }
+  archive.save(Catalog { ..archive.catalog, unfinished })
+  finish(edit archive, edit report)
+}
+
 test "the stages are done in order, and crossed off" {
   var archive = archive_with(["old/a", "old/b", "old/c"]), report = Report {}
   layout = layout_of([["", "C"]])
@@ -35,7 +42,7 @@ test "the stages are done in order, and crossed off" {
 
 test "a scan never replaces another, and one that has gone is passed over" {
   var archive = archive_with(["old/a", "new/a"]), report = Report {}
-  rearrange(edit archive, Layout.single(), split(), edit report)
+  resume(edit archive, split(), edit report)
   expect files(archive) == ["kept/a", "new/a"] and report.has_problems
   expect archive.top.read_text("new/a") == "new/a"
 }
@@ -43,7 +50,7 @@ test "a scan never replaces another, and one that has gone is passed over" {
 test "a move that was half done is finished" {
   var archive = archive_with(["old/a", "new/b"]), report = Report {}
   file_details.make_hard_link_in(archive.top, "old/a", "new/a")
-  rearrange(edit archive, Layout.single(), split(), edit report)
+  resume(edit archive, split(), edit report)
   expect files(archive) == ["new/a", "new/b"] and not report.has_problems
 }
 
