@@ -252,3 +252,12 @@ test "a join doesn't swap a scan for a second one of its name" with scenarios {
     expect result.exit_code == 1 and read_file("arc/(set aside)/1/Ari") == "another"
   })
 }
+
+test "someone else's folder doesn't become a range because it has the range's name" with scenarios {
+  on_machine(() => {
+    put("arc", "Ari Ása Þóra_p1 Þóra_p2 Ægir Örn Þ/notes.txt")
+    result = run_command(init_command(3))
+    expect result.exit_code == 2 and result.stderr.contains("is in the way")
+    expect files().filter(path => path.starts_with("Þ/")) == ["Þ/notes.txt"]
+  })
+}
