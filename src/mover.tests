@@ -107,3 +107,21 @@ test "each scan reaches its range whatever else has its name, and no file is los
     expect archive.top.read_text(join(home, scan.name)) == scan.name
   }
 }
+
+test "a folder that's where any new range is to go is left as it was" (sketch: Sketch, pick: u8) {
+  change = sketch.change()
+  var archive = change.create_archive(), report = Report {}
+  free = labels.all_paths(icelandic(), change.after)
+    .flat_map(level => level)
+    .filter(path => { parent(path) == "" and not archive.top.exists(path) })
+
+  if free.is_empty() { return }
+  theirs = free[pick % free.size]
+  archive.top.make_folders(theirs)
+  archive.top.save("{theirs}/notes", "")
+  expect rearrange(edit archive, change.after, change.stages(), edit report) fails InTheWay {
+    path: "arc/{theirs}",
+  }
+
+  expect archive.top.list_names(theirs) == ["notes"]
+}
