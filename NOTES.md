@@ -49,7 +49,8 @@
 - If a folder still has something in it when its range is joined away, any scans move to the top of
   the archive, for a `tidy` to file. The folder moves to `(set aside)` with whatever else it has.
 - A range's folder that has gone missing is made again, empty, with a notice.
-- If something else has a name that a range needs, the rearrangement stops until it's moved.
+- If something else has a name that a range needs, the rearrangement stops until it's moved. But a
+  new archive takes over a folder that has the label of its one range, such as `A – Ö`.
 - An interrupted `add`, `remove` or change of limit may leave ranges thin or crowded, until a `tidy`.
 - After a power cut, a scan that was being added or removed, or has just been added, may be both in
   the archive and outside it.

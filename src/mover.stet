@@ -41,7 +41,13 @@ pub fn rearrange(
 fn clear_the_way(top: io.Folder, stages: [Stage], edit report: Report) {
   for stage in stages {
     for step in stage {
-      if step is :move_scans(_, to, names) { set_aside_namesakes(top, to, names, edit report) }
+      match step {
+        :make_folder(path) => if top.stat(path)?.kind == :folder {
+          fail InTheWay { path: top.name_of(path) }
+        }
+        :move_scans(_, to, names) => set_aside_namesakes(top, to, names, edit report)
+        :move_folder(_, _) | :drop_folder(_) => {}
+      }
     }
   }
 }
