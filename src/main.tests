@@ -261,3 +261,12 @@ test "someone else's folder doesn't become a range because it has the range's na
     expect files().filter(path => path.starts_with("Þ/")) == ["Þ/notes.txt"]
   })
 }
+
+test "add takes scans from a folder inside a range that they split" with scenarios {
+  on_machine(() => {
+    start_archive(3, "Ari Bera")
+    put("arc/A – Ö/box", "Þóra Örn")
+    expect run_command("add arc 'arc/A – Ö/box'").exit_code == 0
+    expect files() == ["A – Z/Ari", "A – Z/Bera", "Þ – Ö/Örn", "Þ – Ö/Þóra"]
+  })
+}
