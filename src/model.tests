@@ -1,8 +1,8 @@
 // Runs the real commands on drawn archives, and has a visitor judge the folders after each one.
 import random
-import server/scenarios { read_file }
+import server/scenarios { read_file, run_command }
 import ./actions { Action, SmallLimit, prepare_init, start_lumpy }
-import ./labels { file_name, parent }
+import ./labels { file_name, join, parent }
 import ./main
 import ./names { Name, Spelling }
 import ./scenes { files, put, read_tree, run_ok }
@@ -123,5 +123,27 @@ test "no add or remove hides a scan that's waiting in a folder above its range" 
     expect_all_in_sight()
     _ = run_ok("tidy arc")
     expect_in_order(holdings)
+  })
+}
+
+test "add files the scans of a box, wherever in the archive it was left" (seed: Int)
+    with scenarios {
+  scenarios.run(main.main, autostart: false, () => {
+    var rng = random.new(seed)
+    var holdings = start_lumpy(edit rng, 2 + rng.below(2), 2)
+    (filed, folders) = (files(), [""] + read_tree().folder_paths())
+    box = join("arc", join(folders[rng.below(folders.size)], "box"))
+    for number in 0..=rng.below(6) {
+      name = "{file_name(filed[rng.below(filed.size)])}a{number}a"
+      holdings.titles[name] = name
+      put(box, name)
+    }
+
+    expect run_command("add arc '{box}'").exit_code == 0
+
+    // The box stays, empty, and may have been set aside.
+    var tree = read_tree()
+    tree.ids.retain((path, _) => not path.ends_with("box") and not path.starts_with("(set aside)"))
+    holdings.expect_shelved(tree)
   })
 }
