@@ -55,7 +55,8 @@ fn Survey.read(edit self, archive: Archive, folders: [Place?], edit report: Repo
   }
 }
 
-fn Survey.add(edit self, take scan: Scan) {
+// The scan's folder and its home have to be among those that were read.
+pub fn Survey.add(edit self, take scan: Scan) {
   @names.add(scan.name)
   @scans.push(scan)
 }

@@ -7,42 +7,60 @@ import ./filing
 import ./labels { file_name, join }
 import ./layout { Place }
 import ./report { Report }
+import ./scans { Scan }
 import ./survey { Survey }
 
-// A file outside the ranges that's to become a scan.
-data Arrival { source: Path, name: Text, key: Key }
+// A file that's to become a scan. It `may_move` if it could be in one of the archive's folders.
+data Arrival { source: Path, name: Text, key: Key, may_move: Bool }
 
-// Adds files, and all the files below folders. Ranges are split before anything arrives, so that a
-// new scan moves only once, and no folder is left crowded if the run is interrupted.
+// Adds files, and all the files below folders. Ranges are split before anything arrives from
+// outside, so that a new scan moves only once, and no folder is left crowded if the run is
+// interrupted. Files from inside the archive go first, while their paths still hold.
 pub fn add(archive_path: Path, sources: [Path], edit report: Report) {
   var archive = filing.open(archive_path, edit report), offered = List<Arrival>()
   for source in sources {
-    gather(archive, source, edit offered, edit report) catch e { report.problem(e.unquoted()) }
+    gather(archive, archive_path, source, edit offered, edit report) catch e {
+      report.problem(e.unquoted())
+    }
   }
 
-  survey = Survey.of(archive, homes(archive, offered.map(arrival => arrival.key)), edit report)
-  var arrivals = List<Arrival>(), names = Set<Text>()
+  var survey = Survey.of(archive, homes(archive, offered.map(arrival => arrival.key)), edit report)
+  var early = List<Arrival>(), late = List<Arrival>(), names = Set<Text>()
   for arrival in take offered {
     if survey.has(arrival.name) or names.has(arrival.name) {
       report.problem("{arrival.source} isn't added, as the archive has a scan of that name")
     } else {
       names.add(arrival.name)
-      arrivals.push(arrival)
+      if arrival.may_move { early.push(arrival) } else { late.push(arrival) }
     }
   }
 
-  filing.settle(edit archive, survey, arrivals.map(arrival => arrival.key), edit report)
-  var filed = List<Text>(), folders = Set<Text>()
+  for scan in shelve(archive, archive_path, early, edit report) { survey.add(scan) }
+  filing.settle(edit archive, survey, late.map(arrival => arrival.key), edit report)
+  _ = shelve(archive, archive_path, late, edit report)
+}
+
+// Moves files to their ranges, durably, and returns those that got there.
+fn shelve(
+  archive: Archive,
+  archive_path: Path,
+  arrivals: [Arrival],
+  edit report: Report,
+) -> List<Scan> {
+  var scans = List<Scan>(), to_sync = Set<Text>()
   for arrival in arrivals {
-    folder = archive.path(archive.catalog.layout.home(arrival.key))
+    home = archive.catalog.layout.home(arrival.key)
+    folder = archive.path(home)
     path = join(folder, arrival.name)
     if not move_scan(arrival.source, inside(archive_path, path), edit report) { continue }
-    filed.push(path)
-    folders.add(folder)
+    scans.push(Scan { name: arrival.name, key: arrival.key, folder: home })
+    to_sync.add(path)
+    to_sync.add(folder)
   }
 
-  archive.top.sync_all(filed + folders.keys())
-  report.added = filed.size
+  archive.top.sync_all(to_sync.keys())
+  report.added += scans.size
+  scans
 }
 
 // Moves scans out to another folder, and joins the ranges that they leave thin.
@@ -69,15 +87,22 @@ fn homes(archive: Archive, keys: [Key]) -> List<Place?> {
   keys.map(key => some(archive.catalog.layout.home(key)))
 }
 
-fn gather(archive: Archive, source: Path, edit arrivals: List<Arrival>, edit report: Report) {
+fn gather(
+  archive: Archive,
+  archive_path: Path,
+  source: Path,
+  edit arrivals: List<Arrival>,
+  edit report: Report,
+) {
   found = io.stat_no_follow(source) else fail io.error(source, :missing)
+  may_move = io.is_within(source, archive_path) or io.is_within(archive_path, source)
   if found.kind is not :folder {
-    return offer(archive, source, found, edit arrivals, edit report)
+    return offer(archive, source, found, may_move, edit arrivals, edit report)
   }
 
   for entry in io.walk(source, below => not is_hidden(file_name(below))) {
     if entry.stat.kind is :folder or is_hidden(file_name(entry.name)) { continue }
-    offer(archive, entry.path, entry.stat, edit arrivals, edit report)
+    offer(archive, entry.path, entry.stat, may_move, edit arrivals, edit report)
   }
 }
 
@@ -85,6 +110,7 @@ fn offer(
   archive: Archive,
   source: Path,
   found: io.Stat,
+  may_move: Bool,
   edit arrivals: List<Arrival>,
   edit report: Report,
 ) {
@@ -94,7 +120,7 @@ fn offer(
   } else if io.is_open_for_writing(source) == true {
     report.problem("{source} isn't added, as it's still being written")
   } else {
-    arrivals.push(Arrival { source, key: archive.key(name), name })
+    arrivals.push(Arrival { source, key: archive.key(name), name, may_move })
   }
 }
 
