@@ -1,7 +1,7 @@
 import server/scenarios {
   CommandResult, main_host, read_file, remove_file, run_command, write_file,
 }
-import ./scenes { files, init_command, put, run_ok, start_archive }
+import ./scenes { files, init_command, put, run_ok, set_mode, start_archive }
 
 fn on_machine(scene: fn()) { scenarios.run(main, autostart: false, scene) }
 
@@ -268,5 +268,15 @@ test "add takes scans from a folder inside a range that they split" with scenari
     put("arc/A – Ö/box", "Þóra Örn")
     expect run_command("add arc 'arc/A – Ö/box'").exit_code == 0
     expect files() == ["A – Z/Ari", "A – Z/Bera", "Þ – Ö/Örn", "Þ – Ö/Þóra"]
+  })
+}
+
+test "an add that can't move its scans leaves no empty range for them" with scenarios {
+  on_machine(() => {
+    start_archive(2, "A B")
+    put("in", "Þ Æ")
+    set_mode("in", 0o555)
+    expect run_command("add arc in").exit_code == 1
+    expect run_ok("list arc") == "A – Ö  (2 scans)\n"
   })
 }

@@ -1,4 +1,5 @@
 // Helpers for tests that run the real main on a simulated machine, where the archive is arc/.
+import file_details
 import io
 import server/scenarios { CommandResult, main_host, run_command, write_file }
 import ./samples { icelandic_letters }
@@ -7,6 +8,14 @@ import ./trees { Tree }
 // Writes a file for each word. Each one holds its own name.
 pub fn put(folder: Str, names: Str) {
   for name in names.words() { write_file("{folder}/{name}", name) }
+}
+
+pub fn set_mode(path: Path, mode: Int) {
+  main_host().edit_disk(disk => {
+    with Fs, Disk, FileInfo, FileControl = edit disk {
+      file_details.chmod(path, mode) catch e { panic("{e}") }
+    }
+  })
 }
 
 pub fn init_command(limit: Int, has_bare_pages: Bool = false) -> Text {
