@@ -5,7 +5,7 @@ import ./actions { Action, SmallLimit, prepare_init, start_lumpy }
 import ./labels { file_name, join, parent }
 import ./main
 import ./names { Name, Spelling }
-import ./scenes { files, put, read_tree, run_ok }
+import ./scenes { files, put, read_tree, run_ok, set_mode }
 import ./trees { expect_largest_parts_stay }
 import ./visitor { Holdings, follow_labels }
 
@@ -145,5 +145,24 @@ test "add files the scans of a box, wherever in the archive it was left" (seed: 
     var tree = read_tree()
     tree.ids.retain((path, _) => not path.ends_with("box") and not path.starts_with("(set aside)"))
     holdings.expect_shelved(tree)
+  })
+}
+
+test "the folders are right after an add, whichever of its scans couldn't be moved" (seed: Int)
+    with scenarios {
+  scenarios.run(main.main, autostart: false, () => {
+    var rng = random.new(seed)
+    var holdings = start_lumpy(edit rng, 2 + rng.below(3), 2)
+    filed = holdings.titles.keys()
+    for number in 0..=rng.below(10) {
+      name = "{filed[rng.below(filed.size)]}a{number}a"
+      is_locked = number == 0 or rng.below(2) == 0
+      put(if is_locked { "in/locked" } else { "in" }, name)
+      if not is_locked { holdings.titles[name] = name }
+    }
+
+    set_mode("in/locked", 0o555)
+    expect run_command("add arc in").exit_code == 1
+    expect_in_order(holdings)
   })
 }
