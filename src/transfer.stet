@@ -36,8 +36,12 @@ pub fn add(archive_path: Path, sources: [Path], edit report: Report) {
   }
 
   for scan in shelve(archive, archive_path, early, edit report) { survey.add(scan) }
-  filing.settle(edit archive, survey, late.map(arrival => arrival.key), edit report)
-  _ = shelve(archive, archive_path, late, edit report)
+  keys = late.map(arrival => arrival.key)
+  filing.settle(edit archive, survey, keys, edit report)
+  if shelve(archive, archive_path, late, edit report).size < late.size {
+    // The room that was made for a scan that didn't come may have left ranges thin.
+    filing.tidy_folders(edit archive, homes(archive, keys), edit report)
+  }
 }
 
 // Moves files to their ranges, durably, and returns those that got there.
