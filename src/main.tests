@@ -280,3 +280,16 @@ test "an add that can't move its scans leaves no empty range for them" with scen
     expect run_ok("list arc") == "A – Ö  (2 scans)\n"
   })
 }
+
+test "add goes on past a folder that it can't read" with scenarios {
+  on_machine(() => {
+    start_archive(9, "Ari")
+    put("disk", "Bera lost+found/x more/Dóra")
+    set_mode("disk/lost+found", 0)
+    expect run_command("add arc disk") == CommandResult {
+      exit_code: 1,
+      stdout: "Added 2 scans. Moved 0 scans and 0 folders.\n",
+      stderr: "shelves: disk/lost+found: access is denied\n",
+    }
+  })
+}
