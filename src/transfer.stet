@@ -104,7 +104,13 @@ fn gather(
     return offer(archive, source, found, may_move, edit arrivals, edit report)
   }
 
-  for entry in io.walk(source, below => not is_hidden(file_name(below))) {
+  entries = io.walk(
+    source,
+    enter: below => not is_hidden(file_name(below)),
+    on_failure: (_, e) => report.problem(e.unquoted()),
+  )
+
+  for entry in entries {
     if entry.stat.kind is :folder or is_hidden(file_name(entry.name)) { continue }
     offer(archive, entry.path, entry.stat, may_move, edit arrivals, edit report)
   }
