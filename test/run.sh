@@ -18,3 +18,11 @@ expect_file arc/Bera.tif
 exec 3>&-
 "$PROGRAM" tidy arc
 expect_file 'arc/A – Z/Bera.tif'
+
+# A file's path that ends in a slash is passed over. The simulated disk refuses it sooner.
+touch Dóra.tif Egill.tif
+code=0
+"$PROGRAM" add arc Dóra.tif/ Egill.tif || code=$?
+[ $code = 1 ] || fail "add exited with $code"
+expect_file Dóra.tif
+expect_file "$("$PROGRAM" find arc Egill.tif)/Egill.tif"
