@@ -94,9 +94,15 @@ pub fn Archive.label(self, place: Place) -> Text {
 
 // `name` may be any text, even one that no file could have.
 pub fn Archive.has_scan(self, folder: Str, name: Str) -> Bool {
-  if name.is_empty() or name.has('/') or is_hidden(name) { return false }
+  if not is_scan_name(name) { return false }
   found = @top.stat(labels.join(folder, name)) catch io.Error { reason: :invalid, .. } { none }
   found?.kind == :file
+}
+
+pub type ScanName = Text where is_scan_name(it)
+
+pub fn is_scan_name(name: Str) -> Bool {
+  not name.is_empty() and not name.has('/') and not is_hidden(name)
 }
 
 // Hidden files, such as the catalog and the parts of unfinished copies, aren't scans.

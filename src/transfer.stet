@@ -2,7 +2,7 @@
 import file_details
 import io
 import ./alphabet { Key }
-import ./archive { Archive, is_hidden }
+import ./archive { Archive, ScanName, is_hidden }
 import ./filing
 import ./labels { file_name, join }
 import ./layout { Place }
@@ -11,7 +11,7 @@ import ./scans { Scan }
 import ./survey { Survey }
 
 // A file that's to become a scan. It `may_move` if it could be in one of the archive's folders.
-data Arrival { source: Path, name: Text, key: Key, may_move: Bool }
+data Arrival { source: Path, name: ScanName, key: Key, may_move: Bool }
 
 // Adds files, and all the files below folders. Ranges are split before anything arrives from
 // outside, so that a new scan moves only once, and no folder is left crowded if the run is
