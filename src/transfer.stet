@@ -2,7 +2,7 @@
 import file_details
 import io
 import ./alphabet { Key }
-import ./archive { Archive, ScanName, is_hidden }
+import ./archive { Archive, ScanName, is_hidden, is_scan_name }
 import ./filing
 import ./labels { file_name, join }
 import ./layout { Place }
@@ -125,7 +125,7 @@ fn offer(
   edit report: Report,
 ) {
   name = copy file_name("{source}")
-  if found.kind is not :file or is_hidden(name) {
+  if found.kind is not :file or not is_scan_name(name) {
     report.problem("{source} isn't added, as it's hidden or isn't a regular file")
   } else if io.is_open_for_writing(source) == true {
     report.problem("{source} isn't added, as it's still being written")
