@@ -293,3 +293,15 @@ test "add goes on past a folder that it can't read" with scenarios {
     }
   })
 }
+
+test "a scan that the user may move but not read is added and removed like any other"
+    with scenarios {
+  on_machine(() => {
+    start_archive(2, "A")
+    put("in", "B D")
+    set_mode("in/B", 0)
+    expect run_ok("add arc in").starts_with("Added 2 scans.")
+    expect run_ok("remove arc B D --to out").starts_with("Removed 2 scans.")
+    expect files() == ["A – Ö/A"]
+  })
+}
