@@ -1,6 +1,7 @@
 // Runs the real commands on drawn archives, and has a visitor judge the folders after each one.
 import random
-import server/scenarios { read_file, run_command }
+import system
+import server/scenarios { main_host, read_file, run_command }
 import ./actions { Action, SmallLimit, prepare_init, start_lumpy }
 import ./labels { file_name, join, parent }
 import ./main
@@ -164,5 +165,22 @@ test "the folders are right after an add, whichever of its scans couldn't be mov
     set_mode("in/locked", 0o555)
     expect run_command("add arc in").exit_code == 1
     expect_in_order(holdings)
+  })
+}
+
+test "no command needs to read a scan" (limit: SmallLimit, first: List<Name>, actions: List<Action>)
+    with scenarios {
+  scenarios.run(main.main, autostart: false, () => {
+    var holdings = Holdings { limit, has_bare_pages: false }
+    _ = run_ok(prepare_init(edit holdings, first.first_items(8)))
+    for action in actions.first_items(4) {
+      command = action.prepare(edit holdings)
+      for path in main_host().edit_disk(disk => disk.files.keys()) {
+        if not file_name(path).starts_with(".") { set_mode(system.any_path(path), 0) }
+      }
+
+      _ = run_ok(command)
+      holdings.expect_shelved(read_tree())
+    }
   })
 }
