@@ -51,18 +51,19 @@ fn shelve(
   arrivals: [Arrival],
   edit report: Report,
 ) -> List<Scan> {
-  var scans = List<Scan>(), to_sync = Set<Text>()
+  var scans = List<Scan>(), paths = List<Path>(), folders = Set<Text>()
   for arrival in arrivals {
     home = archive.catalog.layout.home(arrival.key)
     folder = archive.path(home)
-    path = join(folder, arrival.name)
-    if not move_scan(arrival.source, inside(archive_path, path), edit report) { continue }
+    path = inside(archive_path, join(folder, arrival.name))
+    if not move_scan(arrival.source, path, edit report) { continue }
     scans.push(Scan { name: arrival.name, key: arrival.key, folder: home })
-    to_sync.add(path)
-    to_sync.add(folder)
+    paths.push(path)
+    folders.add(folder)
   }
 
-  archive.top.sync_all(to_sync.keys())
+  sync_scans(paths)
+  archive.top.sync_all(folders.keys())
   report.added += scans.size
   scans
 }
@@ -81,10 +82,20 @@ pub fn remove(archive_path: Path, names: [Text], to: Path, edit report: Report) 
     }
   }
 
-  io.sync_all(moved + [to])
+  sync_scans(moved)
+  io.sync_all([to])
   archive.top.sync_all(Set.of(folders).map(folder => archive.path(folder)))
   report.removed = moved.size
   filing.tidy_folders(edit archive, folders, edit report)
+}
+
+// A scan that this user may move but not read can't be synced, which mustn't stop the rest.
+fn sync_scans(paths: [Path]) {
+  io.sync_all(paths) catch io.Error { reason: :denied, .. } {
+    for path in paths {
+      io.sync_all([path]) catch io.Error { reason: :denied, .. } {}
+    }
+  }
 }
 
 fn homes(archive: Archive, keys: [Key]) -> List<Place?> {
