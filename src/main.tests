@@ -1,5 +1,5 @@
 import server/scenarios {
-  CommandResult, main_host, read_file, remove_file, run_command, write_file,
+  CommandResult, main_host, power_loss, read_file, remove_file, run_command, write_file,
 }
 import ./scenes { files, init_command, put, run_ok, set_mode, start_archive }
 
@@ -303,5 +303,15 @@ test "a scan that the user may move but not read is added and removed like any o
     expect run_ok("add arc in").starts_with("Added 2 scans.")
     expect run_ok("remove arc B D --to out").starts_with("Removed 2 scans.")
     expect files() == ["A – Ö/A"]
+  })
+}
+
+test "a scan that has been added doesn't come back after a power cut" with scenarios {
+  on_machine(() => {
+    start_archive(9, "Ari")
+    put("in", "Bera")
+    _ = run_ok("add arc {each("in", "in/Bera")}")
+    power_loss()
+    expect files() == ["A – Ö/Ari", "A – Ö/Bera"] and read_file("in/Bera") is none
   })
 }
