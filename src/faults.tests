@@ -49,11 +49,13 @@ fn expect_found_in_place(misfiled: [Text] = []) {
   }
 }
 
-// Returns the names of the scans on the whole disk.
-fn all_names() -> Set<Text> {
+// Returns the paths of the scans on the whole disk.
+fn all_paths() -> List<Text> {
   paths = main_host().edit_disk(disk => disk.files.keys())
-  Set.of(paths.map(path => copy file_name(path)).filter(name => not name.starts_with(".")))
+  paths.filter(path => not file_name(path).starts_with(".")).sorted()
 }
+
+fn all_names() -> Set<Text> { Set.of(all_paths().map(path => copy file_name(path))) }
 
 fn survives_faults(command: Str, misfiled: [Text] = []) {
   names = all_names()
@@ -62,9 +64,9 @@ fn survives_faults(command: Str, misfiled: [Text] = []) {
   result = simulate(() => run_command(command))
   is_half_added = command.starts_with("add") and result.exit_code != 0 and files().size > count
   if result.exit_code == 0 {
-    finished = files()
+    finished = all_paths()
     power_loss()
-    expect files() == finished
+    expect all_paths() == finished
   }
 
   expect names.all(name => copies_of(name).size > 0)
