@@ -52,8 +52,7 @@
 - If something else has a name that a range needs, the rearrangement stops until it's moved. But a
   new archive takes over a folder that has the label of its one range, such as `A – Ö`.
 - An interrupted `add`, `remove` or change of limit may leave ranges thin or crowded, until a `tidy`.
-- After a power cut, a scan that was being added or removed, or has just been added, may be both in
-  the archive and outside it.
+- After a power cut, a scan that was being added or removed may be both in the archive and outside.
 - While a folder is changing, it may briefly have ` (new)` after its label.
 - A document's pages move one at a time, so after an interruption they may be in two folders until
   the next change. `find` then prints both for the document, and the right one for each page.

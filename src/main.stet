@@ -28,6 +28,7 @@ claim never uses files except [
   io.Folder.remove_folder_if_empty,
   io.Folder.lock,
   io.sync_all,
+  io.sync_parent,
   io.Folder.sync,
   io.Folder.sync_all,
   io.Folder.save,

@@ -4,7 +4,7 @@ import io
 import ./alphabet { Key }
 import ./archive { Archive, ScanName, is_hidden, is_scan_name }
 import ./filing
-import ./labels { file_name, join }
+import ./labels { file_name, join, parent }
 import ./layout { Place }
 import ./report { Report }
 import ./scans { Scan }
@@ -52,6 +52,7 @@ fn shelve(
   edit report: Report,
 ) -> List<Scan> {
   var scans = List<Scan>(), paths = List<Path>(), folders = Set<Text>()
+  var sources = Map<Text, Path>()  // one from each folder that has lost any
   for arrival in arrivals {
     home = archive.catalog.layout.home(arrival.key)
     folder = archive.path(home)
@@ -60,10 +61,12 @@ fn shelve(
     scans.push(Scan { name: arrival.name, key: arrival.key, folder: home })
     paths.push(path)
     folders.add(folder)
+    sources[parent("{arrival.source}")] = arrival.source
   }
 
   sync_scans(paths)
   archive.top.sync_all(folders.keys())
+  for _, source in sources { io.sync_parent(source) }
   report.added += scans.size
   scans
 }
