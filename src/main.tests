@@ -315,3 +315,12 @@ test "a scan that has been added doesn't come back after a power cut" with scena
     expect files() == ["A – Ö/Ari", "A – Ö/Bera"] and read_file("in/Bera") is none
   })
 }
+
+test "remove refuses a folder from which the scan would be filed again" with scenarios {
+  on_machine(() => {
+    start_archive(2, "A B D")
+    result = run_command("remove arc A --to arc")
+    expect result.exit_code == 2 and result.stderr.contains("is part of the archive")
+    expect files() == ["A – Á/A", "B – Ö/B", "B – Ö/D"]
+  })
+}
