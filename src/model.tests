@@ -6,7 +6,7 @@ import ./actions { Action, SmallLimit, prepare_init, start_lumpy }
 import ./labels { file_name, join, parent }
 import ./main
 import ./names { Name, Spelling }
-import ./scenes { files, put, read_tree, run_ok, set_mode }
+import ./scenes { files, init_command, put, read_tree, run_ok, set_mode }
 import ./trees { expect_largest_parts_stay }
 import ./visitor { Holdings, follow_labels }
 
@@ -182,5 +182,26 @@ test "no command needs to read a scan" (limit: SmallLimit, first: List<Name>, ac
       _ = run_ok(command)
       holdings.expect_shelved(read_tree())
     }
+  })
+}
+
+test "a scan that's said to be removed stays where it was sent" (seed: Int) with scenarios {
+  scenarios.run(main.main, autostart: false, () => {
+    var rng = random.new(seed)
+    _ = start_lumpy(edit rng, 2, 2)
+    (filed, folders) = (files(), read_tree().folder_paths())
+    name = file_name(filed[rng.below(filed.size)])
+    range = "arc/{folders[rng.below(folders.size)]}"
+    to = each("arc", range, "{range}/withdrawn", "arc/withdrawn", "arc2")
+    result = run_command("remove arc {name} --to '{to}'")
+    expect result.exit_code == 0 or not ["arc/withdrawn", "arc2"].has(to)
+    if result.exit_code != 0 {
+      expect files() == filed
+      return
+    }
+
+    // Raising the limit joins every range.
+    _ = run_command(init_command(100))
+    expect read_file("{to}/{name}") == name
   })
 }
