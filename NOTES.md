@@ -45,6 +45,7 @@
   and left alone, and `add` can take the scans from such a folder.
 - Two scans can't have the same name. The second is reported, and stays where it is, unless the
   first has to move there. Then it goes to `(set aside)`.
+- `remove` refuses to move scans to the top of the archive, or to anywhere inside a range.
 - A file that's still open for writing isn't added, or filed from the top, until it's closed.
 - If a folder still has something in it when its range is joined away, any scans move to the top of
   the archive, for a `tidy` to file. The folder moves to `(set aside)` with whatever else it has.

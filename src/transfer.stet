@@ -71,9 +71,18 @@ fn shelve(
   scans
 }
 
+pub type PartOfArchive { folder: Text }
+
+pub PartOfArchive is Shown {
+  fn text(self) -> LogLine {
+    "{@folder} is part of the archive, so choose another folder for --to"
+  }
+}
+
 // Moves scans out to another folder, and joins the ranges that they leave thin.
 pub fn remove(archive_path: Path, names: [Text], to: Path, edit report: Report) {
   var archive = filing.open(archive_path, edit report), moved = List<Path>()
+  if is_rearranged(archive, archive_path, to) { fail PartOfArchive { folder: "{to}" } }
   io.make_folders(to)
   folders = homes(archive, names.map(name => archive.key(name)))
   for at, name in names {
@@ -90,6 +99,14 @@ pub fn remove(archive_path: Path, names: [Text], to: Path, edit report: Report) 
   archive.top.sync_all(Set.of(folders).map(folder => archive.path(folder)))
   report.removed = moved.size
   filing.tidy_folders(edit archive, folders, edit report)
+}
+
+// Returns true if what's put in the folder would be filed again, or be moved along with a range.
+fn is_rearranged(archive: Archive, archive_path: Path, folder: Path) -> Bool {
+  if not io.is_within(folder, archive_path) { return false }
+  io.is_within(archive_path, folder) or archive.catalog.layout.children(none).any(place => {
+    io.is_within(folder, inside(archive_path, archive.label(place)))
+  })
 }
 
 // A scan that this user may move but not read can't be synced, which mustn't stop the rest.
