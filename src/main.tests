@@ -324,3 +324,13 @@ test "remove refuses a folder from which the scan would be filed again" with sce
     expect files() == ["A – Á/A", "B – Ö/B", "B – Ö/D"]
   })
 }
+
+test "find says that a page isn't there, even if others of its document are" with scenarios {
+  on_machine(() => {
+    start_archive(2, "Ari.tif Þóra_p1.tif Þóra_p2.tif")
+    expect run_command("find arc Þóra_p3.tif") == CommandResult {
+      stdout: "arc/Þ – Ö\n",
+      stderr: "shelves: Þóra_p3.tif isn't there, but other pages of its document are\n",
+    }
+  })
+}
