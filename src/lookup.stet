@@ -15,13 +15,12 @@ pub type Answer =
 pub fn find(archive: Archive, name: Str) -> Answer {
   claim never uses files except [files.read]
 
-  // A name is only said to be in a folder where it, or a page of its document, has been seen.
+  // A name is only said to be in a folder where it has been seen, or a page with that title has.
   claim if succeeds and result is :found(folders) {
     folders.size > 0 and every folder in folders {
       Archive.has_scan(_, folder, name) returned true
         or any has_page(_, seen_in, document) returned true {
-          seen_in == folder
-            and (document == archive.key(name) or document == archive.alphabet.key(name))
+          seen_in == folder and document == archive.alphabet.key(name)
         }
     }
   }
