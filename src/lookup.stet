@@ -9,9 +9,11 @@ import ./plan { Stage, Step }
 
 pub type Answer =
   | found(folders: List<Text>)  // more than one only while a document's pages are on the move
+  | only_other_pages(folders: List<Text>)
   | belongs_in(folder: Text)
 
-// Looks for a scan of this name, and failing that, for any pages of the same document.
+// Looks for a scan of this name, then for a document with this title, and then for any pages of the
+// document that such a scan would belong to.
 pub fn find(archive: Archive, name: Str) -> Answer {
   claim never uses files except [files.read]
 
@@ -22,6 +24,14 @@ pub fn find(archive: Archive, name: Str) -> Answer {
         or any has_page(_, seen_in, document) returned true {
           seen_in == folder and document == archive.alphabet.key(name)
         }
+    }
+  }
+
+  claim if succeeds and result is :only_other_pages(folders) {
+    folders.size > 0 and every folder in folders {
+      any has_page(_, seen_in, document) returned true {
+        seen_in == folder and document == archive.key(name)
+      }
     }
   }
 
@@ -42,11 +52,12 @@ pub fn find(archive: Archive, name: Str) -> Answer {
   }
 
   // A document's own title may end with what looks like an extension or a page number.
-  for document in Set.of([archive.alphabet.key(name), key]) {
-    with_pages =
-      folders_to_search(archive, document).filter(folder => has_page(archive, folder, document))
-    if not with_pages.is_empty() { return :found(with_pages) }
-  }
+  title = archive.alphabet.key(name)
+  with_title = folders_to_search(archive, title).filter(folder => has_page(archive, folder, title))
+  if not with_title.is_empty() { return :found(with_title) }
+
+  with_pages = folders.filter(folder => has_page(archive, folder, key))
+  if not with_pages.is_empty() { return :only_other_pages(with_pages) }
 
   :belongs_in(present_home(archive, key))
 }

@@ -97,6 +97,10 @@ fn run(command: Command, edit report: Report) {
 fn print_folders(archive: Archive, name: Str) {
   match lookup.find(archive, name) {
     :found(folders) => for folder in folders { print_path(archive.top.name_of(folder)) }
+    :only_other_pages(folders) => {
+      for folder in folders { print_path(archive.top.name_of(folder)) }
+      notice("{name} isn't there, but other pages of its document are")
+    }
     :belongs_in(folder) => {
       print_path(archive.top.name_of(folder))
       notice("{name} isn't there, but that's where it belongs")

@@ -216,7 +216,11 @@ test "with bare page numbers, a title that ends in a number is still found" with
     put("arc", "Bók_1703_1.tif Bók_1703_2.tif Bók_1703_3.tif Bók_1801_1.tif")
     _ = run_ok("{init_command(2)} --bare-page-numbers")
     expect run_ok("list arc") == "A – Bók 17  (3 scans)\nBók 18 – Ö  (1 scan)\n"
-    expect run_ok("find arc {each("Bók_1801", "Bók_1801_7.jpg")}") == "arc/Bók 18 – Ö\n"
+    expect run_ok("find arc Bók_1801") == "arc/Bók 18 – Ö\n"
+    expect run_command("find arc Bók_1801_7.jpg") == CommandResult {
+      stdout: "arc/Bók 18 – Ö\n",
+      stderr: "shelves: Bók_1801_7.jpg isn't there, but other pages of its document are\n",
+    }
   })
 }
 
