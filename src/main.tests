@@ -207,6 +207,7 @@ test "while something is in the way, find still works, and list says to tidy" wi
     put("in", "Þóra_p1.tif Þóra_p2.tif")
     expect run_command("add arc in").stderr.contains("is in the way")
     expect run_ok("find arc Bera") == "arc/A – Ö\n"
+    expect run_command("find arc Dóra").stdout == "arc/A – Ö\n"
     expect run_command("list arc").stderr.contains("run `shelves tidy`")
   })
 }
