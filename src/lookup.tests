@@ -1,6 +1,9 @@
 import random
+import system { FakeDisk }
+import ./catalog { Catalog, Rearrangement }
 import ./changes { Change, Sketch }
-import ./samples { icelandic }
+import ./layout { Layout }
+import ./samples { Lumpy, icelandic }
 import ./scans { Scan }
 import ./trees { Tree }
 
@@ -56,4 +59,53 @@ test "every scan is found after every step, whatever has changed" (sketch: Sketc
 
 test "every scan is found after every step, when a few come and go on several levels" (seed: Int) {
   expect_found_all_the_way(Change.draw(seed, each(2, 3, 6)), seed)
+}
+
+fn take_step(top: io.Folder, step: Step) {
+  match step {
+    :make_folder(path) => top.make_folders(path, durable: false)
+    :move_scans(from, to, names) => for name in names {
+      top.rename(labels.join(from, name), labels.join(to, name), durable: false)
+    }
+    :move_folder(from, to) => top.rename(from, to, durable: false)
+    :drop_folder(path) => top.remove(path, durable: false)
+  }
+}
+
+fn inode_of(archive: Archive, folder: Str) -> Int? { archive.top.stat(folder)?.inode }
+
+fn expect_homes_all_the_way(change: Change) {
+  var archive = change.create_archive()
+  (stages, keys) = (change.stages(), change.before.levels[0].starts + change.after.levels[0].starts)
+  old_homes = keys.map(key => inode_of(archive, archive.path(change.before.home(key))))
+  var answers = List<List<Int?>>()
+  for at, stage in stages {
+    unfinished = Rearrangement { from: change.before, stages: stages[at..] }
+    archive.save(Catalog { ..archive.catalog, layout: change.after, unfinished })
+    answers.push(keys.map(key => inode_of(archive, present_home(archive, key))))
+    for step in stage {
+      take_step(archive.top, step)
+      answers.push(keys.map(key => inode_of(archive, present_home(archive, key))))
+    }
+  }
+
+  for at, key in keys {
+    new_home = inode_of(archive, archive.path(change.after.home(key)))
+    for homes in answers { expect homes[at] == old_homes[at] or homes[at] == new_home }
+  }
+}
+
+test "after every step, a name belongs in its range's old folder or its new one" (sketch: Sketch)
+    with Fs, Disk, FileInfo, FileControl = FakeDisk.new() {
+  expect_homes_all_the_way(sketch.change())
+}
+
+// Here ranges of scans often have to wait for the path of a folder that they were in.
+test "after every step, a name belongs in a folder of scans, while levels come or go" (seed: Int)
+    with Fs, Disk, FileInfo, FileControl = FakeDisk.new() {
+  var rng = random.new(seed)
+  deep = Lumpy.draw(edit rng, 2, 3).layout
+  shallow = Layout { levels: deep.levels[..1 + rng.below(2)] }
+  (before, after) = each((deep, shallow), (shallow, deep))
+  expect_homes_all_the_way(Change { before, after, scans: [] })
 }
