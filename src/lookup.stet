@@ -81,8 +81,12 @@ fn folders_to_search(archive: Archive, key: Key) -> List<Text> {
 fn present_home(archive: Archive, key: Key) -> Text {
   home = archive.path(archive.catalog.layout.home(key))
   work = archive.catalog.unfinished else return home
-  for path in earlier_paths(home, work.stages) {
-    if archive.top.exists(path) { return path }
+
+  // Only the first stage can have begun, and the folder's later paths may still be another's.
+  for done in 0..=min(1, work.stages.size) {
+    paths = earlier_paths(home, work.stages[done..])
+    path = paths[paths.size - 1]
+    if archive.top.stat(path)?.kind == :folder { return path }
   }
 
   labels.path(archive.alphabet, work.from, work.from.home(key))
