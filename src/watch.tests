@@ -1,7 +1,8 @@
+import random
 import system { FakeDisk }
 import ./changes { Change }
 import ./listing
-import ./samples { filed_scans, layout_of }
+import ./samples { Lumpy, filed_scans, layout_of }
 
 with Fs, Disk, FileInfo, FileControl = FakeDisk.new()
 
@@ -19,4 +20,19 @@ test "the ranges in a folder that's moved away are joined to their neighbors" {
   _ = Change { before: layout, after: layout, scans }.create_archive()
   take_away("A – É")
   expect listing.outline("arc") == "A – G  (2 scans)\nH – Ö  (2 scans)\n"
+}
+
+test "whichever folder is moved away, watch leaves nothing for a tidy to do" (seed: Int) {
+  var rng = random.new(seed)
+  Lumpy { layout, names } = Lumpy.draw(edit rng, 3, each(1, 2, 3))
+  scans = filed_scans(layout, names.join(" "))
+  _ = Change { before: layout, after: layout, scans }.create_archive()
+  catch_up("arc", Changes { is_everything: true })
+
+  folders =
+    io.Folder.open_to_read("arc").walk(enter: _ => true).filter(entry => entry.stat.kind is :folder)
+  take_away(folders[rng.below(folders.size)].name)
+  outline = listing.outline("arc")
+  catch_up("arc", Changes { is_everything: true })
+  expect listing.outline("arc") == outline
 }
