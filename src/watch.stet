@@ -7,15 +7,16 @@ import unix
 import ./archive { Archive, is_hidden }
 import ./filing
 import ./labels { file_name, parent }
-import ./layout { Place }
+import ./layout { Layout, Place }
 import ./report { Report, notice }
 
 // Work waits for a lull, so that folders aren't renamed under someone who's copying a batch.
 const lull = 1s
 const longest_wait = 1m
 
-// The folders in which something has changed, by their paths.
-type Changes { folders: Set<Text> = Set(), is_everything: Bool = false }
+// The folders in which something has changed, by their paths. The `trees` are those among them that
+// have changed themselves. If one has gone, no change is reported for what was in it.
+type Changes { folders: Set<Text> = Set(), trees: Set<Text> = Set(), is_everything: Bool = false }
 
 pub type Gone {}
 
@@ -62,6 +63,7 @@ fn Changes.add(edit self, events: [unix.Change]) {
       @is_everything = true
     } else if not is_hidden(file_name(path)) {
       @folders.add(if event.is_folder { path } else { parent(path) })
+      if event.is_folder { @trees.add(path) }
     }
   }
 }
@@ -73,11 +75,26 @@ fn catch_up(path: Path, changes: Changes) {
   if changes.is_everything {
     filing.tidy(edit archive, edit report)
   } else {
-    folders = changes.folders.map(folder => nearest_range(archive, folder))
+    var folders = List<Place?>()
+    for folder in changes.folders {
+      range = nearest_range(archive, folder)
+      folders.push(range)
+      if changes.trees.has(folder) and archive.path(range) == folder {
+        add_ranges_below(edit folders, archive.catalog.layout, range)
+      }
+    }
+
     filing.tidy_folders(edit archive, folders, edit report)
   }
 
   if report.scans_moved > 0 or report.folders_moved > 0 { Console.print(report.summary()) }
+}
+
+fn add_ranges_below(edit folders: List<Place?>, layout: Layout, folder: Place?) {
+  for child in layout.children(folder) {
+    folders.push(child)
+    add_ranges_below(edit folders, layout, child)
+  }
 }
 
 // Returns the deepest range folder that's on a path, or none for the top of the archive.
