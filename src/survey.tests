@@ -1,0 +1,36 @@
+import system { FakeDisk }
+import ./balance { balanced }
+import ./catalog { Catalog }
+import ./changes { Change }
+import ./samples { filed_scans, layout_of }
+
+with Fs, Disk, FileInfo, FileControl = FakeDisk.new()
+
+const range_count = 256
+const limit = 256
+
+// Counts the layouts that are chosen, each for the whole archive, before a change that begins at
+// one range has read all that it needs. Range number n has `sizes[n % sizes.size]` scans.
+fn rounds_to_settle(sizes: [u8], first: Size) -> Int {
+  starts = List.filled_by(range_count, n => if n == 0 { "" } else { n.zero_pad(3) })
+  layout = layout_of([starts])
+  var names = ""
+  for n in 0..range_count {
+    for scan in 0..sizes[n % sizes.size] { names.add(" {n.zero_pad(3)}_{scan}") }
+  }
+
+  scans = filed_scans(layout, names)
+  var archive = Change { before: layout, after: layout, scans }.create_archive()
+  archive.save(Catalog { ..archive.catalog, limit })
+  var report = Report {}, rounds = 1
+  var survey = Survey.of(archive, [Place { level: 0, index: first }], edit report)
+  while survey.widen(archive, balanced(layout, survey.documents(archive, []), limit), edit report) {
+    rounds += 1
+  }
+
+  rounds
+}
+
+test "an archive that was emptied by hand takes few rounds to settle" {
+  expect rounds_to_settle([0], 0) <= 12
+}
