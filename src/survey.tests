@@ -34,3 +34,14 @@ fn rounds_to_settle(sizes: [u8], first: Size) -> Int {
 test "an archive that was emptied by hand takes few rounds to settle" {
   expect rounds_to_settle([0], 0) <= 12
 }
+
+type FewScans = u8 where it <= 2
+type Sizes = List<FewScans> where it.size > 0
+type Index = Size where it < range_count
+
+test "joins that spread from any range, over any thin ones, take few rounds" (
+  sizes: Sizes,
+  first: Index,
+) {
+  expect rounds_to_settle(sizes.map(size => u8(size)), first) <= 12
+}
