@@ -14,6 +14,7 @@ pub type Survey {
   pub readonly scans: List<Scan> = [],
   names: Set<Text> = Set(),
   folders: Set<Place?> = Set(),
+  reach: Size = 0,  // how many more folders the next widening reads on each side
 }
 
 pub fn Survey.of(archive: Archive, folders: [Place?], edit report: Report) -> Survey {
@@ -116,7 +117,26 @@ pub fn Survey.widen(edit self, archive: Archive, after: Layout, edit report: Rep
 
   count = @folders.size
   @read(archive, changed, edit report)
-  @folders.size > count
+  if @folders.size == count { return false }
+
+  // Joins can spread through a whole archive, so each widening reads twice as far as the last.
+  @read(archive, around(changed, @reach, before.levels[0].size()), edit report)
+  @reach = min(2 * @reach + 1, before.levels[0].size())
+  true
+}
+
+// Returns the folders of scans that are within `reach` of one of these, out of `count` in all.
+fn around(folders: [Place?], reach: Size, count: Size) -> List<Place?> {
+  indexes = folders.filter_map(folder => if folder?.level == 0 { folder?.index } else { none })
+  var places = List<Place?>(), next: Size = 0
+  for middle in indexes.sorted() {
+    for index in max(next, middle - reach)..min(middle + reach + 1, count) {
+      places.push(Place { level: 0, index })
+      next = index + 1
+    }
+  }
+
+  places
 }
 
 // A scan that was put in one of these by hand has to be filed now. Afterward the folder may be

@@ -9,9 +9,11 @@ with Fs, Disk, FileInfo, FileControl = FakeDisk.new()
 const range_count = 256
 const limit = 256
 
-// Counts the layouts that are chosen, each for the whole archive, before a change that begins at
-// one range has read all that it needs. Range number n has `sizes[n % sizes.size]` scans.
-fn rounds_to_settle(sizes: [u8], first: Size) -> Int {
+// Each round chooses a layout for the whole archive.
+data Effort { rounds: Int, folders_read: Int }
+
+// Makes a change that begins at one range. Range number n has `sizes[n % sizes.size]` scans.
+fn effort_to_settle(sizes: [u8], first: Size) -> Effort {
   starts = List.filled_by(range_count, n => if n == 0 { "" } else { n.zero_pad(3) })
   layout = layout_of([starts])
   var names = ""
@@ -28,11 +30,11 @@ fn rounds_to_settle(sizes: [u8], first: Size) -> Int {
     rounds += 1
   }
 
-  rounds
+  Effort { rounds, folders_read: survey.folders.size }
 }
 
 test "an archive that was emptied by hand takes few rounds to settle" {
-  expect rounds_to_settle([0], 0) <= 12
+  expect effort_to_settle([0], 0).rounds <= 12
 }
 
 type FewScans = u8 where it <= 2
@@ -43,5 +45,11 @@ test "joins that spread from any range, over any thin ones, take few rounds" (
   sizes: Sizes,
   first: Index,
 ) {
-  expect rounds_to_settle(sizes.map(size => u8(size)), first) <= 12
+  expect effort_to_settle(sizes.map(size => u8(size)), first).rounds <= 12
+}
+
+test "a join that doesn't spread reads only the folders near it" {
+  var sizes = List.filled(range_count, u8(0))
+  for n in [97, 98, 99, 101, 102, 103] { sizes[n] = 200 }
+  expect effort_to_settle(sizes, 100).folders_read <= 5
 }
