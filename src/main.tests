@@ -339,3 +339,11 @@ test "find says that a page isn't there, even if others of its document are" wit
     }
   })
 }
+
+test "an alphabet with a stray accent is refused, and doesn't spoil the folder" with scenarios {
+  on_machine(() => {
+    put("arc", "Ari")
+    expect run_command("init arc --alphabet á,b,a,\u{301} --limit 2").exit_code == 2
+    _ = run_ok(init_command(2))
+  })
+}
