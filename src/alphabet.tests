@@ -50,3 +50,29 @@ expect cuts_at("Bergur", "Bjarni", "Bj")
 expect cuts_at("", "Ari", "A")
 expect cuts_at("Jón", "Jón Arason", "Jón A")
 expect cuts_at("Åse", "Øre", "Ø")
+
+// Letters and marks that combine, or that do so in only one case.
+const pieces: List<Text> = [
+  ",",
+  "a",
+  "Á",
+  "b",
+  "J",
+  "ǰ",
+  "ǫ",
+  "\u{301}",
+  "\u{30c}",
+  "\u{328}",
+  "ᄒ",
+  "ᅡ",
+  "ß",
+  "İ",
+  "ı",
+  "1",
+]
+
+test "an alphabet that's accepted is the same when its letters are read back" (picks: List<u8>) {
+  text = picks.first_items(6).map(pick => pieces[pick % pieces.size]).join(each("", " "))
+  alphabet = Alphabet.parse(text) catch _ { return }
+  expect Alphabet.parse(alphabet.letters) == alphabet
+}
