@@ -29,7 +29,8 @@
 
 ## Other rules
 - A letter is one character, so an alphabet can't treat "ch" as one. Spaces and commas in it are
-  ignored, and so is a letter's second case. An archive's alphabet and page rule can't be changed.
+  ignored, and so is a letter's second case. An accent that would combine with the letter before it
+  is refused. An archive's alphabet and page rule can't be changed.
 - The limit is at least 2. Only scans and ranges count toward it.
 - Digits sort one by one, so 10 comes before 2.
 - Titles that differ only in case, in how accents are encoded or in punctuation are one document.

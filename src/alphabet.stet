@@ -18,13 +18,14 @@ pub type Alphabet {
   ranks: Map<Char, Int>,
 }
 
-pub type Problem = no_letters | not_a_letter(Char) | repeated(Char)
+pub type Problem = no_letters | not_a_letter(Char) | repeated(Char) | combining
 
 pub Problem is Shown {
   fn text(self) -> LogLine {
     match self {
       :no_letters => "the alphabet has no letters"
       :not_a_letter(c) => "the alphabet has {c}, which isn't a letter"
+      :combining => "the alphabet has an accent or a letter that combines with the one before it"
       :repeated(c) => "the alphabet has {c} in two places"
     }
   }
@@ -41,10 +42,15 @@ pub fn Alphabet.parse(text: Str) -> Alphabet {
   }
 
   if letters.is_empty() { fail Problem.no_letters }
+
+  // The letters are saved with nothing between them, and have to read back the same.
+  joined = letters.map(c => "{c}").join("")
+  if folded(joined) != joined { fail Problem.combining }
+
   ranked = " 0123456789".char_list().filter(c => not letters.has(c)) + letters
   var ranks = Map<Char, Int>()
   for rank, c in ranked { ranks[c] = rank }
-  Alphabet { letters: letters.map(c => "{c}").join(""), ranked, ranks }
+  Alphabet { letters: joined, ranked, ranks }
 }
 
 // Returns the text in the one form that all its spellings share.
