@@ -1,5 +1,6 @@
+import codec
 import ./plan { Step }
-import ./samples { layout_of }
+import ./samples { empty_catalog, layout_of }
 
 fn sample() -> Catalog {
   stages: List<Stage> = [[Step.move_scans("A – Ö", "K – Ö", ["Lára.tif"])]]
@@ -20,5 +21,20 @@ test "a catalog with a changed byte, or one that's cut short, is refused" {
     var damaged = copy saved
     damaged[at] ^= 1
     expect Catalog.decode(damaged) is none and Catalog.decode(saved[..at]) is none
+  }
+}
+
+// The built program saved this in the middle of a split.
+const real_sample =
+  "8554843eb6fecbeeeb04efc0598281ad17a1017cb46240412c582e61c3a1626364c3b065c3a9666768"
+    + "69c3ad6a6b6c6d6e6fc3b3707172737475c3ba76777879c3bd7ac3bec3a6c3b602825b05b8156161c2eff1484120"
+    + "e2809320c396474120e28093205a81ad17a1017cb461409896408c"
+
+test "a catalog that an earlier build saved is still read" {
+  stages: List<Stage> = [[Step.move_folder("A – Ö", "A – Z")]]
+  expect Catalog.decode(codec.from_hex(real_sample) else panic("it's hex")) == Catalog {
+    ..empty_catalog(2),
+    layout: layout_of([["", "Þ"]]),
+    unfinished: Rearrangement { from: Layout.single(), stages },
   }
 }
