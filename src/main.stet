@@ -82,7 +82,7 @@ fn run(command: Command, edit report: Report) {
     :add(folder, files) => transfer.add(folder.path(), files.map(file => file.path()), edit report)
     :remove(folder, names, destination) =>
       transfer.remove(folder.path(), names, destination.to.path(), edit report)
-    :find(folder, name) => return print_folders(Archive.open_to_read(folder.path()), name)
+    :find(folder, name) => return print_folders(folder.path(), name)
     :list(folder) => return io.with_stdout(add => add(listing.outline(folder.path())))
     :watch(folder) => return watch.watch(folder.path())
     :tidy(folder) => {
@@ -94,7 +94,10 @@ fn run(command: Command, edit report: Report) {
   Console.print(report.summary())
 }
 
-fn print_folders(archive: Archive, name: Str) {
+fn print_folders(path: Path, name: Str) {
+  claim never uses files except [files.read, io.Folder.lock]
+
+  archive = Archive.open_to_read(path)
   match lookup.find(archive, name) {
     :found(folders) => for folder in folders { print_path(archive.top.name_of(folder)) }
     :only_other_pages(folders) => {
