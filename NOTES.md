@@ -11,12 +11,15 @@
   the limit. The margin keeps one scan that comes and goes from splitting and joining them each time.
   It can't if the split leaves that scan alone in its range, as one beside a document that fills a
   folder does, since an empty range is always joined. At a limit of 2 only empty ranges are thin, so
-  an archive that shrinks may keep levels of folders that hold one range each.
+  an archive that shrinks may keep levels of folders that hold one range each: 1,024 scans, less all
+  but the first and the last, leave 11 levels. Should the lowest limit be 3, which leaves one?
 - **May a label be longer, to keep the archive shallow?** Here it may, but only where three ranges
-  are cut at a limit of 2. By labels alone, names that arrive in order could add a level each.
+  are cut at a limit of 2. By labels alone, names that arrive in order could add a level each. Even
+  so, 500 names that were each aimed at the fullest folders made 21 levels, and at a limit of 3, six.
 - **Does a lookup have to find a scan that was misfiled by hand?** Here only if it's in a folder above
-  its range, or a rearrangement has listed it. Otherwise `find` would have to read every folder for a
-  name that isn't there. It says where the scan belongs, and the next `tidy` moves it there.
+  its range, or a rearrangement has listed it. Otherwise `find` would have to look in every folder
+  for a name that isn't there: some 50 ms on a million scans if the disk's cache has them, and a read
+  for each folder if not. It says where the scan belongs, and the next `tidy` moves it there.
 
 ## Rules that must always hold
 1. No scan is ever lost, overwritten or renamed, even if the power fails.
@@ -39,7 +42,8 @@
   three ranges, at a limit of 2, are cut so that the one that's likelier to split next is left alone.
 - If part of a split range joins a neighbor, it may move to that neighbor's folder even though it's
   larger, since a larger part still keeps the folder that it came from.
-- Only neighbors in the same folder are joined. Scans are all on the lowest level, and never at the top.
+- Only neighbors in the same folder are joined. Filed scans are all on the lowest level, and never
+  at the top.
 - In a label, `#` and `…` stand for what comes before and after the alphabet, `_` for a final space,
   and `[hex]` for a character that can't be shown. A side of over 60 bytes is shortened, and tagged.
 - Scans are regular files. Hidden files are ignored. Links and other people's folders are reported
@@ -53,11 +57,14 @@
 - A range's folder that has gone missing is made again, empty, with a notice.
 - If something else has a name that a range needs, the rearrangement stops until it's moved. But a
   new archive takes over a folder that has the label of its one range, such as `A – Ö`.
+- A range that was split for a scan that then couldn't be added is only joined again if it's thin.
 - An interrupted `add`, `remove` or change of limit may leave ranges thin or crowded, until a `tidy`.
 - After a power cut, a scan that was being added or removed may be both in the archive and outside.
 - While a folder is changing, it may briefly have ` (new)` after its label.
 - A document's pages move one at a time, so after an interruption they may be in two folders until
   the next change. `find` then prints both for the document, and the right one for each page.
 - `find` exits with 0 for a name that isn't there, and says so on standard error.
+- A rearrangement stops with "access is denied" if it has to move a folder that the command was run
+  from to another level. A `tidy` from the archive's top, or from outside it, finishes the work.
 - A command waits for any other that's changing the archive. `watch` waits for a second of quiet,
   or at most a minute, before it moves anything.
