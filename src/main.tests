@@ -347,3 +347,13 @@ test "an alphabet with a stray accent is refused, and doesn't spoil the folder" 
     _ = run_ok(init_command(2))
   })
 }
+
+test "a hidden file in a range that's joined away gives nothing to complain of" with scenarios {
+  on_machine(() => {
+    start_archive(2, "A B D")
+    put("arc/A – Á", ".DS_Store")
+    _ = run_ok("remove arc A --to out")
+    expect run_ok("tidy arc") == "Moved 0 scans and 0 folders.\n"
+    expect read_file("arc/.set aside/1/.DS_Store") == ".DS_Store"
+  })
+}
