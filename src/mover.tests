@@ -2,6 +2,8 @@ import file_details
 import system { FakeDisk }
 import ./changes { Change, Sketch }
 import ./samples { empty_catalog, icelandic, layout_of }
+import ./scans { Scan }
+import ./trees { Tree }
 
 with Fs, Disk, FileInfo, FileControl = FakeDisk.new()
 
@@ -124,4 +126,18 @@ test "a folder that's where any new range is to go is left as it was" (sketch: S
   }
 
   expect archive.top.list_names(theirs) == ["notes"]
+}
+
+test "hidden files change nothing that a visitor sees, and are kept" (sketch: Sketch) {
+  change = sketch.change()
+  var archive = change.create_archive(), report = Report {}
+  folders = labels.all_paths(icelandic(), change.before).flat_map(level => level)
+  for folder in folders { archive.top.save("{folder}/.part", "") }
+  rearrange(edit archive, change.after, change.stages(), edit report)
+
+  paths = archive.top.walk(enter: _ => true).map(entry => entry.name)
+  filed = change.scans.map(scan => Scan { ..scan, folder: change.after.home(scan.key) })
+  expect Set.of(paths.filter(path => not "/{path}".contains("/.")))
+    == Set.of(Tree.of(change.after, filed).ids.keys())
+  expect paths.count(path => path.ends_with("/.part")) == folders.size
 }
