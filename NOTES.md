@@ -53,7 +53,8 @@
 - `remove` refuses to move scans to the top of the archive, or to anywhere inside a range.
 - A file that's still open for writing isn't added, or filed from the top, until it's closed.
 - If a folder still has something in it when its range is joined away, any scans move to the top of
-  the archive, for a `tidy` to file. The folder moves to `(set aside)` with whatever else it has.
+  the archive, for a `tidy` to file. The folder moves to `(set aside)` with whatever else it has,
+  or quietly to `.set aside` if that's only hidden files.
 - A range's folder that has gone missing is made again, empty, with a notice.
 - If something else has a name that a range needs, the rearrangement stops until it's moved. But a
   new archive takes over a folder that has the label of its one range, such as `A – Ö`.

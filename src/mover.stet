@@ -3,7 +3,7 @@
 // The catalog lists the steps before any is taken. A stage is crossed off only once its work is
 // durable, so the next run has just the first one to repeat.
 import io
-import ./archive { Archive, is_scan }
+import ./archive { Archive, is_hidden, is_scan }
 import ./catalog { Catalog, Rearrangement }
 import ./labels { join, parent }
 import ./layout { Layout }
@@ -12,6 +12,9 @@ import ./report { Report, notice }
 
 // No label has parentheses.
 const set_aside_folder = "(set aside)"
+
+// For folders that have nothing in them but hidden files, which nobody has to look through.
+const hidden_aside_folder = ".set aside"
 
 pub type InTheWay { path: Text }
 
@@ -60,7 +63,7 @@ fn set_aside_namesakes(top: io.Folder, folder: Str, names: [Text], edit report: 
   target = top.subfolder(folder)
   for name in names {
     if target.stat(name)?.kind != :file { continue }
-    aside = free_place_aside(top)
+    aside = free_place_in(top, set_aside_folder)
     top.make_folders(aside)
     target.rename_new(name, name, into: top.subfolder(aside))
     report.problem(
@@ -178,9 +181,12 @@ fn drop_folder(top: io.Folder, path: Str, edit report: Report) {
   if found.kind is :folder {
     move_scans_to_top(top, path, edit report)
     if top.remove_folder_if_empty(path, durable: false) { return }
+    if top.list_names(path).all(name => is_hidden(name)) {
+      return top.rename_new(path, free_place_in(top, hidden_aside_folder))
+    }
   }
 
-  aside = free_place_aside(top)
+  aside = free_place_in(top, set_aside_folder)
   top.rename_new(path, aside)
   notice(
     "{top.name_of(path)} wasn't empty when its range was joined, and is now {top.name_of(aside)}"
@@ -196,9 +202,9 @@ fn move_scans_to_top(top: io.Folder, from: Str, edit report: Report) {
   top.sync()
 }
 
-fn free_place_aside(top: io.Folder) -> Text {
-  top.make_folders(set_aside_folder)
+fn free_place_in(top: io.Folder, folder: Str) -> Text {
+  top.make_folders(folder)
   var number = 1
-  while top.exists(join(set_aside_folder, "{number}")) { number += 1 }
-  join(set_aside_folder, "{number}")
+  while top.exists(join(folder, "{number}")) { number += 1 }
+  join(folder, "{number}")
 }
