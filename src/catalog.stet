@@ -1,6 +1,7 @@
 // All that an archive remembers. The scans themselves aren't listed, since the folders list them.
 import bytes { Bytes }
 import crc
+import ./alphabet { Key }
 import ./balance { Limit }
 import ./documents { PageNumbers }
 import ./layout { Layout }
@@ -13,6 +14,7 @@ pub data Catalog {
   limit: Limit,
   layout: Layout,
   unfinished: Rearrangement? = none,
+  filling: List<Key> = [],  // the starts of ranges that are getting scans before they have room
 }
 
 // The first stage may be partly done, and the others haven't begun.

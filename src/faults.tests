@@ -3,9 +3,11 @@ import random
 import server/scenarios { check_concurrent, main_host, power_loss, run_command }
 import ./actions { Action, SmallLimit, prepare_init, start_lumpy }
 import ./catalog { Catalog }
+import ./documents { title }
 import ./labels { file_name, parent }
 import ./main
 import ./names { Name }
+import ./samples { icelandic }
 import ./scenes { files, init_command, put, read_tree, run_ok, start_archive }
 import ./visitor { Holdings }
 
@@ -57,6 +59,20 @@ fn all_paths() -> List<Text> {
 
 fn all_names() -> Set<Text> { Set.of(all_paths().map(path => copy file_name(path))) }
 
+// The box that scans are added from isn't a range, and doesn't count.
+fn expect_none_crowded() {
+  saved = main_host().read_file_bytes("arc/.shelves") else panic("`init` has been run")
+  catalog = Catalog.decode(saved) else panic("the catalog is sound")
+  tree = read_tree()
+  for folder in [""] + tree.folder_paths() {
+    names = tree.inside(folder).map(path => copy file_name(path)).filter(name => name != "box")
+    titles = Set.of(names.map(name => icelandic().key(title(name, catalog.page_numbers))))
+    has_ranges =
+      tree.folder_paths().any(path => parent(path) == folder and file_name(path) != "box")
+    expect names.size <= catalog.limit or (titles.size == 1 and not has_ranges)
+  }
+}
+
 fn survives_faults(command: Str, misfiled: [Text] = []) {
   names = all_names()
   is_archive = main_host().read_file_bytes("arc/.shelves") is not none
@@ -82,9 +98,10 @@ fn survives_faults(command: Str, misfiled: [Text] = []) {
 
   // Running it again finishes the work. It exits with 1 if it names a scan that the first run has
   // moved, which adding a whole folder doesn't. A power cut may yet move those scans back, and
-  // leave thin ranges for a tidy to join.
+  // leave thin ranges for a tidy to join. But no range may be crowded.
   again = run_command(command)
   expect again.exit_code <= 1
+  expect_none_crowded()
   if again.exit_code == 1 or is_half_added { _ = run_ok("tidy arc") }
   expect run_ok("tidy arc") == "Moved 0 scans and 0 folders.\n"
   expect_found_in_place()
@@ -100,6 +117,27 @@ test "no fault loses or hides a scan, and the next run finishes the work" with s
     put("in", "C")
     put("/tmp/in", "Ö")
     survives_faults(if work.command == "init" { init_command(work.limit) } else { work.command })
+  })
+}
+
+// These scans move in before their ranges split, and the second run doesn't see them in the box.
+test "no range is crowded once an interrupted add from inside the archive has been run again"
+    with scenarios {
+  box = each("arc/box", "arc/A – C/box")
+  on_machine(() => {
+    start_archive(2, "A B D E")
+    put(box, "C Ö")
+    _ = simulate(() => run_command("add arc '{box}'"))
+    again = run_command("add arc '{box}'")
+    expect_none_crowded()
+    expect "A B C D E Ö".words().all(name => copies_of(name).size > 0)
+
+    // A box moves with the range that it's in, and so does any scan that the first run passed over.
+    if box != "arc/box" and again.stderr.contains("box: no such file or folder") { return }
+
+    // A power cut may leave a scan's second name in the box, which is then reported.
+    expect files().count(path => not path.contains("box/")) == 6
+    expect again.exit_code == 0 or again.stderr.contains("the archive has a scan of that name")
   })
 }
 

@@ -56,9 +56,10 @@ pub fn tidy_folders(edit archive: Archive, folders: [Place?], edit report: Repor
 }
 
 // Files the survey's scans, and splits and joins ranges to suit them and the pages that are
-// arriving.
+// arriving. That includes any ranges that an interrupted add was filling.
 pub fn settle(edit archive: Archive, take survey: Survey, arriving: [Key], edit report: Report) {
   before = copy archive.catalog.layout
+  survey.read(archive, archive.catalog.filling.map(start => some(before.home(start))), edit report)
   var after = balanced(before, survey.documents(archive, arriving), archive.catalog.limit)
   while survey.widen(archive, after, edit report) {
     after = balanced(before, survey.documents(archive, arriving), archive.catalog.limit)
@@ -66,4 +67,7 @@ pub fn settle(edit archive: Archive, take survey: Survey, arriving: [Key], edit 
 
   stages = plan.stages(archive.alphabet, before, after, survey.scans, survey.unread(before))
   mover.rearrange(edit archive, after, stages, edit report)
+  if not archive.catalog.filling.is_empty() {
+    archive.save(Catalog { ..archive.catalog, filling: [] })
+  }
 }

@@ -25,7 +25,7 @@ pub fn Survey.of(archive: Archive, folders: [Place?], edit report: Report) -> Su
 
 // Reads these folders, and the homes of any scans in them that belong elsewhere. Folders of scans
 // are read with their neighbors, which they may have to join.
-fn Survey.read(edit self, archive: Archive, folders: [Place?], edit report: Report) {
+pub fn Survey.read(edit self, archive: Archive, folders: [Place?], edit report: Report) {
   layout = archive.catalog.layout
   var waiting = Set.of(folders.flat_map(folder => with_neighbors(layout, folder)))
   var strays = List<Scan>()

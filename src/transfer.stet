@@ -3,6 +3,7 @@ import file_details
 import io
 import ./alphabet { Key }
 import ./archive { Archive, ScanName, is_hidden, is_scan_name }
+import ./catalog { Catalog }
 import ./filing
 import ./labels { file_name, join, parent }
 import ./layout { Place }
@@ -35,6 +36,7 @@ pub fn add(archive_path: Path, sources: [Path], edit report: Report) {
     }
   }
 
+  if not early.is_empty() { note_filling(edit archive, early) }
   for scan in shelve(archive, archive_path, early, edit report) { survey.add(scan) }
   keys = late.map(arrival => arrival.key)
   filing.settle(edit archive, survey, keys, edit report)
@@ -42,6 +44,15 @@ pub fn add(archive_path: Path, sources: [Path], edit report: Report) {
     // The room that was made for a scan that didn't come may have left ranges thin.
     filing.tidy_folders(edit archive, homes(archive, keys), edit report)
   }
+}
+
+// If the run is interrupted, the next one won't be offered the scans that have moved. So the
+// catalog has to tell it which ranges they may have crowded.
+fn note_filling(edit archive: Archive, arrivals: [Arrival]) {
+  layout = archive.catalog.layout
+  var starts = Set.of(archive.catalog.filling)
+  for arrival in arrivals { starts.add(layout.range(layout.home(arrival.key)).start) }
+  archive.save(Catalog { ..archive.catalog, filling: starts.keys() })
 }
 
 // Moves files to their ranges, durably, and returns those that got there.
