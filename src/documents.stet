@@ -25,6 +25,34 @@ pub fn title(name: Str, page_numbers: PageNumbers) -> Text {
   }
 }
 
+// Returns what follows the title when a scan is renamed: its page, with the one space or mark
+// before that, and its extension.
+pub fn ending(name: Str, page_numbers: PageNumbers) -> Text {
+  whole = folded(name)
+  after_title = whole[title(name, page_numbers).size..]
+  extension = whole[without_extension(whole).size..]
+  (gap, page) = unicode.split_prefix_where(after_title[..after_title.size - extension.size], is_gap)
+  if page.is_empty() { return as_written(name, extension) }
+  mark = gap.char_list().last() else return " {as_written(name, after_title)}"
+  as_written(name, "{mark}{page}{extension}")
+}
+
+// Returns the end of the name that's `folded_end` in folded form, which may be of another length.
+fn as_written(name: Str, folded_end: Str) -> Text {
+  var end = ""
+  for c in reverse name.char_list() {
+    if folded(end) == folded_end { break }
+    end = "{c}{end}"
+  }
+
+  end
+}
+
+pub fn ends_in_extension(text: Str) -> Bool {
+  whole = folded(text)
+  without_extension(whole) != whole
+}
+
 // An extension starts with a letter, so that "bls.3" keeps its number. Nor is "p3" one.
 fn without_extension(name: Str) -> Str {
   (stem, some(extension)) = name.cut_last('.') else return name
