@@ -67,6 +67,8 @@ fn take_step(top: io.Folder, step: Step) {
     :move_scans(from, to, names) => for name in names {
       top.rename(labels.join(from, name), labels.join(to, name), durable: false)
     }
+    :rename_scan(from, to, name, new_name) =>
+      top.rename(labels.join(from, name), labels.join(to, new_name), durable: false)
     :move_folder(from, to) => top.rename(from, to, durable: false)
     :drop_folder(path) => top.remove(path, durable: false)
   }

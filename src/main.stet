@@ -91,7 +91,7 @@ fn run(command: Command, edit report: Report) {
     }
   }
 
-  Console.print(report.summary())
+  report.print()
 }
 
 fn print_folders(path: Path, name: Str) {

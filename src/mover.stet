@@ -24,6 +24,14 @@ pub InTheWay is Shown {
   }
 }
 
+pub type NameInTheWay { path: Text, page: Text }
+
+pub NameInTheWay is Shown {
+  fn text(self) -> LogLine {
+    "{@path} is in the way of renaming {@page}, so move one of them and run `shelves tidy`"
+  }
+}
+
 pub fn rearrange(
   edit archive: Archive,
   layout: Layout,
@@ -49,7 +57,7 @@ fn clear_the_way(top: io.Folder, stages: [Stage], edit report: Report) {
           fail InTheWay { path: top.name_of(path) }
         }
         :move_scans(_, to, names) => set_aside_namesakes(top, to, names, edit report)
-        :move_folder(_, _) | :drop_folder(_) => {}
+        :move_folder(_, _) | :drop_folder(_) | :rename_scan(_, _, _, _) => {}
       }
     }
   }
@@ -109,6 +117,11 @@ fn do_stage(top: io.Folder, stage: Stage, edit report: Report) {
         drop_folder(top, path, edit report)
         losing.add(parent(path))
       }
+      :rename_scan(from, to, name, new_name) => {
+        rename_scan(top, from, to, name, new_name, edit report)
+        gaining.add(to)
+        losing.add(from)
+      }
     }
   }
 
@@ -146,7 +159,7 @@ fn move_names(source: io.Folder, target: io.Folder, names: [Text], edit report: 
       // A scan that's missing has been moved by an earlier run, or taken away by hand.
       if e.reason is :missing { continue }
       if e.reason is not :exists { fail e }
-      if not is_spare_name(source, target, name) {
+      if not is_spare_name(source, target, name, name) {
         report.problem("{source.name_of(name)} stays where it is, as {target.name_of(name)} exists")
         continue
       }
@@ -158,9 +171,27 @@ fn move_names(source: io.Folder, target: io.Folder, names: [Text], edit report: 
   }
 }
 
+// To pass over a page would part its document, so this stops if the new name has been taken.
+fn rename_scan(top: io.Folder, from: Str, to: Str, name: Str, new_name: Str, edit report: Report) {
+  (path, new_path) = (join(from, name), join(to, new_name))
+
+  // A scan that's missing has been renamed by an earlier run, or taken away by hand.
+  if top.stat(path) is none { return }
+  restore_if_missing(top, to)
+  top.rename_new(path, new_path, durable: false) catch io.Error { reason: :exists, .. } {
+    if not is_spare_name(top, top, path, new_path) {
+      fail NameInTheWay { path: top.name_of(new_path), page: top.name_of(path) }
+    }
+
+    top.remove(path, durable: false)
+  }
+
+  report.renamed.push((name, new_name))
+}
+
 // A power cut can leave a move half done, with one file under both names.
-pub fn is_spare_name(source: io.Folder, target: io.Folder, name: Str) -> Bool {
-  (some(spare), some(kept)) = (source.stat(name), target.stat(name)) else return false
+pub fn is_spare_name(source: io.Folder, target: io.Folder, name: Str, new_name: Str) -> Bool {
+  (some(spare), some(kept)) = (source.stat(name), target.stat(new_name)) else return false
   spare.is_same_file(kept)
 }
 

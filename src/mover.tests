@@ -56,6 +56,33 @@ test "a move that was half done is finished" {
   expect files(archive) == ["new/a", "new/b"] and not report.has_problems
 }
 
+fn renames() -> List<Stage> {
+  [[:rename_scan("old", "new", "a", "x"), :rename_scan("", "new", "b", "y")]]
+}
+
+test "a rename that was half done is finished, and isn't counted as a move" {
+  var archive = archive_with(["old/a", "new/y"]), report = Report {}
+  if each(true, false) {
+    file_details.make_hard_link_in(archive.top, "old/a", "new/x")
+  }
+
+  resume(edit archive, renames(), edit report)
+  expect files(archive) == ["new/x", "new/y"] and archive.top.read_text("new/x") == "old/a"
+  expect report == Report { renamed: [("a", "x")] }
+}
+
+test "a file that has taken a page's new name stops the rename until it's moved" {
+  var archive = archive_with(["old/a", "b", "new/y"]), report = Report {}
+  expect resume(edit archive, renames(), edit report) fails NameInTheWay {
+    path: "arc/new/y",
+    page: "arc/b",
+  }
+
+  archive.top.rename("new/y", "other")
+  finish(edit archive, edit report)
+  expect files(archive) == ["new/x", "new/y", "other"] and archive.top.read_text("new/y") == "b"
+}
+
 test "something in the way stops the work until it's moved" {
   obstacle = each("new", "kept")
   var archive = archive_with(["old/a", "old/c", obstacle]), report = Report {}

@@ -8,7 +8,7 @@ import ./alphabet { Alphabet }
 import ./labels { join }
 import ./layout { Layout, Place }
 import ./reuse { Reuse }
-import ./scans { Scan }
+import ./scans { Retitled, Scan }
 
 // Paths are relative to the top of the archive, and are those that hold during the step's stage.
 pub type Step =
@@ -16,6 +16,7 @@ pub type Step =
   | move_scans(from: Text, to: Text, names: List<Text>)
   | move_folder(from: Text, to: Text)
   | drop_folder(Text)
+  | rename_scan(from: Text, to: Text, name: Text, new_name: Text)
 
 pub type Stage = List<Step>
 
@@ -28,16 +29,20 @@ type Folders {
 }
 
 // Returns the stages after which the folders are those of `after`, and each scan is in its home.
-// New folders are made first, then scans move, and then folders do, from the lowest level up.
+// New folders are made first, then scans move, and then folders do, from the lowest level up. The
+// `retitled` aren't among `scans`. They go straight to their new homes, whichever folders those
+// are.
 pub fn stages(
   alphabet: Alphabet,
   before: Layout,
   after: Layout,
   scans: [Scan],
   unread: [Size],
+  retitled: [Retitled] = [],
 ) -> List<Stage> {
   // If only the levels above the scans change, and the scans are filed, then only folders move.
   spec is_only_above = before.levels[0] == after.levels[0]
+    and retitled.is_empty()
     and every scan in scans { is_filed(scan, before) }
   claim if is_only_above { moves_no_scans(result) }
 
@@ -49,8 +54,17 @@ pub fn stages(
     if scan.folder?.level != 0 { taken.add(join(path_of(old_paths, scan.folder), scan.name)) }
   }
 
+  for page in retitled {
+    taken.add(join(path_of(old_paths, page.scan.folder), page.scan.name))
+  }
+
   folders = place_folders(alphabet, after, reuse, old_paths, taken)
-  var all: List<Stage> = [folders.made, scan_moves(scans, after, old_paths, folders.paths)]
+  var all: List<Stage> = [
+    folders.made,
+    scan_renames(retitled, after, old_paths, folders.paths),
+    scan_moves(scans, after, old_paths, folders.paths),
+  ]
+
   top = after.depth() - 1
   for level in 0..max(before.depth(), after.depth()) {
     invariant if is_only_above { moves_no_scans(all) }
@@ -69,7 +83,7 @@ spec fn is_filed(scan: Scan, layout: Layout) -> Bool {
 }
 
 spec fn has_no_scans(stage: [Step]) -> Bool {
-  every step in stage { step is not :move_scans(_, _, _) }
+  every step in stage { step is not :move_scans(_, _, _) | :rename_scan(_, _, _, _) }
 }
 
 spec fn moves_no_scans(stages: [Stage]) -> Bool {
@@ -171,6 +185,19 @@ fn scan_moves(
 
   names.map(((from, to), group) => {
     Step.move_scans(path_of(old_paths, from), path_of(new_paths, to), group)
+  })
+}
+
+fn scan_renames(
+  retitled: [Retitled],
+  after: Layout,
+  old_paths: [List<Text>],
+  new_paths: [List<Text>],
+) -> Stage {
+  retitled.map(page => {
+    (from, to) =
+      (path_of(old_paths, page.scan.folder), path_of(new_paths, after.home(page.new_key)))
+    Step.rename_scan(from, to, page.scan.name, page.new_name)
   })
 }
 

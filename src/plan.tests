@@ -36,6 +36,29 @@ test "a folder can take the path of a scan that's filed in it" {
   expect steps.last() == [Step.move_folder("A (new)", "A")]
 }
 
+fn retitled(name: Str, folder: Place?, new_name: Str) -> Retitled {
+  scan = Scan { name, key: icelandic().key(name), folder }
+  Retitled { scan, new_name, new_key: icelandic().key(new_name) }
+}
+
+test "renamed pages go straight to their new folder, and make no other scan move" {
+  before = layout_of([["", "K"]])
+  pages = ["1", "2"].map(n => retitled("Jón {n}", Place { level: 0, index: 0 }, "Páll {n}"))
+  expect stages(icelandic(), before, Layout.single(), filed_scans(before, "Örn"), [], pages) == [
+    [
+      Step.rename_scan("A – J", "K – Ö", "Jón 1", "Páll 1"),
+      :rename_scan("A – J", "K – Ö", "Jón 2", "Páll 2"),
+    ],
+    [:move_folder("K – Ö", "A – Ö"), :drop_folder("A – J")],
+  ]
+}
+
+test "a folder can take the path of a scan that's renamed" {
+  pages = [retitled("A", none, "Ari")]
+  steps = stages(icelandic(), Layout.single(), layout_of([["", "Á"]]), [], [], pages)
+  expect steps.last() == [Step.move_folder("A (new)", "A")]
+}
+
 test "the steps lead from any layout to any other" (sketch: Sketch) {
   change = sketch.change()
   var tree = Tree.of(change.before, change.scans)

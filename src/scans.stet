@@ -9,6 +9,9 @@ import ./layout { Layout, Level, Place }
 // archive.
 pub data Scan { name: Text, key: Key, folder: Place? }
 
+// A scan that's to have another name, which makes it a page of the document with `new_key`.
+pub data Retitled { scan: Scan, new_name: Text, new_key: Key }
+
 // Gathers pages, which are given by their keys, into documents that are in order.
 pub fn documents_of(take keys: List<[u8]>) -> List<Document> {
   // All the pages with one key become one document, so no range can get just some of them.

@@ -51,6 +51,7 @@ pub fn Tree.apply(edit self, step: Step) {
   match step {
     :make_folder(path) => @create(path)
     :move_scans(from, to, names) => for name in names { @rename(join(from, name), join(to, name)) }
+    :rename_scan(from, to, name, new_name) => @rename(join(from, name), join(to, new_name))
     :move_folder(from, to) => @rename(from, to)
     :drop_folder(path) => {
       expect @ids.has(path) and not @ids.any((other, _) => other.starts_with("{path}/"))

@@ -87,7 +87,9 @@ fn catch_up(path: Path, changes: Changes) {
     filing.tidy_folders(edit archive, folders, edit report)
   }
 
-  if report.scans_moved > 0 or report.folders_moved > 0 { Console.print(report.summary()) }
+  if report.scans_moved > 0 or report.folders_moved > 0 or not report.renamed.is_empty() {
+    report.print()
+  }
 }
 
 fn add_ranges_below(edit folders: List<Place?>, layout: Layout, folder: Place?) {
