@@ -60,14 +60,24 @@ pub fn tidy_folders(edit archive: Archive, folders: [Place?], edit report: Repor
 pub fn settle(edit archive: Archive, take survey: Survey, arriving: [Key], edit report: Report) {
   before = copy archive.catalog.layout
   survey.read(archive, archive.catalog.filling.map(start => some(before.home(start))), edit report)
-  var after = balanced(before, survey.documents(archive, arriving), archive.catalog.limit)
-  while survey.widen(archive, after, edit report) {
-    after = balanced(before, survey.documents(archive, arriving), archive.catalog.limit)
-  }
-
+  after = choose_layout(archive, edit survey, arriving, edit report)
   stages = plan.stages(archive.alphabet, before, after, survey.scans, survey.unread(before))
   mover.rearrange(edit archive, after, stages, edit report)
   if not archive.catalog.filling.is_empty() {
     archive.save(Catalog { ..archive.catalog, filling: [] })
+  }
+}
+
+// Widens the survey until it has all the folders that the new layout is about.
+pub fn choose_layout(
+  archive: Archive,
+  edit survey: Survey,
+  arriving: [Key],
+  edit report: Report,
+) -> Layout {
+  before = archive.catalog.layout
+  loop {
+    after = balanced(before, survey.documents(archive, arriving), archive.catalog.limit)
+    if not survey.widen(archive, after, edit report) { return after }
   }
 }

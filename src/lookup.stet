@@ -62,6 +62,15 @@ pub fn find(archive: Archive, name: Str) -> Answer {
   :belongs_in(present_home(archive, key))
 }
 
+// Returns the key of the document that `find` finds by this name, if it finds one.
+pub fn document(archive: Archive, name: Str) -> Key? {
+  key = archive.key(name)
+  if folders_to_search(archive, key).any(folder => archive.has_scan(folder, name)) { return key }
+  title = archive.alphabet.key(name)
+  is_there = folders_to_search(archive, title).any(folder => has_page(archive, folder, title))
+  if is_there { title } else { none }
+}
+
 fn has_page(archive: Archive, folder: Str, key: Key) -> Bool {
   entries = archive.top.list(folder) catch io.Error { reason: :missing | :not_folder, .. } { [] }
   entries.any(entry => is_scan(entry) and archive.key(entry.name) == key)

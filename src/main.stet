@@ -9,6 +9,7 @@ import ./filing
 import ./listing
 import ./lookup
 import ./mover
+import ./renaming
 import ./report { Report, notice }
 import ./transfer
 import ./watch
@@ -48,6 +49,7 @@ type Command =
   | init(archive: cli.File, Settings)  // make a folder an archive, or change its limit
   | add(archive: cli.File, files: Files)  // move files, or all those in folders, into the archive
   | remove(archive: cli.File, names: Names, Destination)  // move scans out of the archive
+  | rename(archive: cli.File, old: Text, new: Text, Merging)  // give a document another title
   | find(archive: cli.File, name: Text)  // print the folder of a scan or a document
   | list(archive: cli.File)  // print the ranges in order
   | tidy(archive: cli.File)  // file loose scans, and split and join ranges as needed
@@ -66,6 +68,10 @@ data Destination {
   to: cli.File,  // where the scans go
 }
 
+data Merging {
+  merge: Bool,  // if another document has the new title, make the two one
+}
+
 Command is cli.Cli
 Destination is cli.Cli { to as "--to FOLDER" }
 Settings is cli.Cli { alphabet as "--alphabet LETTERS", limit as "--limit N" }
@@ -82,6 +88,8 @@ fn run(command: Command, edit report: Report) {
     :add(folder, files) => transfer.add(folder.path(), files.map(file => file.path()), edit report)
     :remove(folder, names, destination) =>
       transfer.remove(folder.path(), names, destination.to.path(), edit report)
+    :rename(folder, name, title, merging) =>
+      renaming.rename(folder.path(), name, title, merging.merge, edit report)
     :find(folder, name) => return print_folders(folder.path(), name)
     :list(folder) => return io.with_stdout(add => add(listing.outline(folder.path())))
     :watch(folder) => return watch.watch(folder.path())

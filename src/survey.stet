@@ -15,12 +15,48 @@ pub type Survey {
   names: Set<Text> = Set(),
   folders: Set<Place?> = Set(),
   reach: Size = 0,  // how many more folders the next widening reads on each side
+
+  // In a rename, the scans of both titles are kept apart from the others, and count as one
+  // document.
+  retitling: Retitling? = none,
+  pub readonly pages: Set<Scan> = Set(),
 }
+
+data Retitling { from: Key, to: Key }
 
 pub fn Survey.of(archive: Archive, folders: [Place?], edit report: Report) -> Survey {
   var survey = Survey {}
   survey.read(archive, folders, edit report)
   survey
+}
+
+// Reads the homes of both titles. From the folders above those it takes only their own pages, since
+// filing the other scans there would disturb other ranges.
+pub fn Survey.for_rename(archive: Archive, from: Key, to: Key, edit report: Report) -> Survey {
+  layout = archive.catalog.layout
+  var survey = Survey { retitling: Retitling { from, to } }
+  survey.read(archive, [layout.home(from), layout.home(to)], edit report)
+  for folder in Set.of(folders_above(layout, from) + folders_above(layout, to)) {
+    for entry in archive.top.list(archive.path(folder)).filter(is_scan) {
+      scan = Scan { name: entry.name, key: archive.key(entry.name), folder }
+      if survey.is_page(scan) { survey.pages.add(scan) }
+    }
+  }
+
+  survey
+}
+
+fn folders_above(layout: Layout, key: Key) -> List<Place?> {
+  var folders: List<Place?> = [none]
+  for level in 1..layout.depth() {
+    folders.push(Place { level, index: layout.levels[level].locate(key) })
+  }
+
+  folders
+}
+
+fn Survey.is_page(self, scan: Scan) -> Bool {
+  @retitling is some(keys) and (scan.key == keys.from or scan.key == keys.to)
 }
 
 // Reads these folders, and the homes of any scans in them that belong elsewhere. Folders of scans
@@ -35,7 +71,9 @@ pub fn Survey.read(edit self, archive: Archive, folders: [Place?], edit report: 
       @folders.add(folder)
       for scan in take scans_in(archive, folder) {
         home = layout.home(scan.key)
-        if folder == home {
+        if @is_page(scan) {
+          @pages.add(scan)
+        } else if folder == home {
           @add(scan)
         } else {
           waiting.extend(with_neighbors(layout, home))
@@ -170,6 +208,10 @@ pub fn Survey.unread(self, layout: Layout) -> List<Size> {
 pub fn Survey.documents(self, archive: Archive, arriving: [Key]) -> List<Document> {
   layout = archive.catalog.layout
   var documents = documents_of(@scans.map(scan => scan.key[..]) + arriving.map(key => key[..]))
+  if @retitling is some(keys) and not @pages.is_empty() {
+    documents.push(Document { key: keys.to, pages: @pages.size })
+  }
+
   for index in @unread(layout) {
     documents.push(Document { key: layout.levels[0].starts[index], pages: archive.catalog.limit })
   }

@@ -1,0 +1,117 @@
+// Gives a document another title. All is checked first, and then it's saved as one rearrangement.
+import system { raw_name_bytes }
+import unicode
+import ./archive { Archive, is_hidden }
+import ./documents
+import ./filing
+import ./labels { join }
+import ./lookup
+import ./mover
+import ./plan { Stage }
+import ./report { Report }
+import ./scans { Retitled, Scan }
+import ./survey { Survey }
+
+const max_name_bytes = 255
+
+pub type Refusal =
+  | no_document(Text)
+  | namesake(Text)
+  | same_name(first: Text, second: Text, name: Text)
+  | taken(path: Text)
+  | no_letter(title: Text)
+  | has_extension(title: Text)
+  | hidden(name: Text)
+  | too_long(name: Text)
+  | has_slash(name: Text)
+  | other_title(name: Text, title: Text)
+
+pub Refusal is Shown {
+  fn text(self) -> LogLine {
+    match self {
+      :no_document(name) => "no document or scan is named {name}"
+      :namesake(title) => "another document has the title {title}, so give --merge if they are one"
+      :same_name(first, second, name) => "{first} and {second} would both be named {name}"
+      :taken(path) => "the name {path} is taken"
+      :no_letter(title) => "the title {title} has no letter or digit"
+      :has_extension(title) => "the title {title} ends in an extension"
+      :hidden(name) => "the name {name} would be hidden"
+      :too_long(name) => "the name {name} would be too long"
+      :has_slash(name) => "the name {name} would have a slash"
+      :other_title(name, title) => "the name {name} wouldn't have the title {title}"
+    }
+  }
+}
+
+// `name` is the document's title, or that of one of its scans.
+pub fn rename(path: Path, name: Str, title: Str, may_merge: Bool, edit report: Report) {
+  var archive = filing.open(path, edit report)
+  from = lookup.document(archive, name) else fail Refusal.no_document(name)
+  check_title(archive, title)
+  to = archive.alphabet.key(title)
+
+  var survey = Survey.for_rename(archive, from, to, edit report)
+  after = filing.choose_layout(archive, edit survey, [], edit report)
+  pages = survey.pages.map(scan => {
+    new_name = if scan.key == from { new_name_of(archive, scan.name, title) } else { scan.name }
+    Retitled { scan, new_name, new_key: to }
+  })
+
+  if not may_merge and pages.any(page => page.scan.key != from) { fail Refusal.namesake(title) }
+  check_names_differ(archive, pages)
+
+  retitled = pages.filter(page => page.new_name != page.scan.name)
+  scans =
+    survey.scans + pages.filter(page => page.new_name == page.scan.name).map(page => page.scan)
+  before = archive.catalog.layout
+  stages = plan.stages(archive.alphabet, before, after, scans, survey.unread(before), retitled)
+  check_paths_are_free(archive, stages)
+  mover.rearrange(edit archive, after, stages, edit report)
+}
+
+fn check_title(archive: Archive, title: Str) {
+  letters = archive.alphabet.letters.char_list()
+  if not title.char_list().any(c => unicode.is_letter(c) or unicode.is_digit(c) or letters.has(c)) {
+    fail Refusal.no_letter(title)
+  }
+
+  if documents.ends_in_extension(title) { fail Refusal.has_extension(title) }
+}
+
+fn new_name_of(archive: Archive, name: Str, title: Str) -> Text {
+  new_name = "{title}{documents.ending(name, archive.catalog.page_numbers)}"
+  if is_hidden(new_name) { fail Refusal.hidden(new_name) }
+  if new_name.has('/') { fail Refusal.has_slash(new_name) }
+  if raw_name_bytes(new_name).size > max_name_bytes { fail Refusal.too_long(new_name) }
+  if archive.key(new_name) != archive.alphabet.key(title) {
+    fail Refusal.other_title(new_name, title)
+  }
+
+  new_name
+}
+
+fn check_names_differ(archive: Archive, pages: [Retitled]) {
+  var seen = Map<Text, Scan>()
+  for page in pages {
+    if seen.get(page.new_name) is some(other) {
+      fail Refusal.same_name(path_of(archive, other), path_of(archive, page.scan), page.new_name)
+    }
+
+    seen[page.new_name] = page.scan
+  }
+}
+
+fn path_of(archive: Archive, scan: Scan) -> Text {
+  archive.top.name_of(join(archive.path(scan.folder), scan.name))
+}
+
+// A link or a folder may have a name that no scan has.
+fn check_paths_are_free(archive: Archive, stages: [Stage]) {
+  for stage in stages {
+    for step in stage {
+      :rename_scan(_, to, _, new_name) = step else continue
+      path = join(to, new_name)
+      if archive.top.stat(path) is not none { fail Refusal.taken(archive.top.name_of(path)) }
+    }
+  }
+}
