@@ -4,6 +4,7 @@ import crc
 import ./alphabet { Key }
 import ./balance { Limit }
 import ./documents { PageNumbers }
+import ./history { Rename }
 import ./layout { Layout }
 import ./plan { Stage }
 
@@ -14,7 +15,8 @@ pub data Catalog {
   limit: Limit,
   layout: Layout,
   unfinished: Rearrangement? = none,
-  filling: List<Key> = [],  // the starts of ranges that are getting scans before they have room
+  filling: List<Key> = [],     // the starts of ranges that are getting scans before they have room
+  renames: List<Rename> = [],  // in the order in which they were made
 }
 
 // The first stage may be partly done, and the others haven't begun.

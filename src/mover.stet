@@ -5,6 +5,7 @@
 import io
 import ./archive { Archive, is_hidden, is_scan }
 import ./catalog { Catalog, Rearrangement }
+import ./history { Rename }
 import ./labels { join, parent }
 import ./layout { Layout }
 import ./plan { Stage, Step }
@@ -32,18 +33,22 @@ pub NameInTheWay is Shown {
   }
 }
 
+// A rename is remembered by the same save that lists its steps, so it's made wholly or not at all.
 pub fn rearrange(
   edit archive: Archive,
   layout: Layout,
   take stages: List<Stage>,
   edit report: Report,
+  take rename: Rename? = none,
 ) {
   require archive.catalog.unfinished is none
 
   from = archive.catalog.layout
   if stages.is_empty() and layout == from { return }
   clear_the_way(archive.top, stages, edit report)
-  archive.save(Catalog { ..archive.catalog, layout, unfinished: Rearrangement { from, stages } })
+  var catalog = Catalog { ..archive.catalog, layout, unfinished: Rearrangement { from, stages } }
+  if take rename is some(made) { catalog.renames.push(made) }
+  archive.save(catalog)
   finish(edit archive, edit report)
 }
 

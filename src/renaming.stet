@@ -4,6 +4,7 @@ import unicode
 import ./archive { Archive, is_hidden }
 import ./documents
 import ./filing
+import ./history { Rename, fingerprint }
 import ./labels { join }
 import ./lookup
 import ./mover
@@ -57,7 +58,8 @@ pub fn rename(path: Path, name: Str, title: Str, may_merge: Bool, edit report: R
     Retitled { scan, new_name, new_key: to }
   })
 
-  if not may_merge and pages.any(page => page.scan.key != from) { fail Refusal.namesake(title) }
+  is_merge = pages.any(page => page.scan.key != from)
+  if is_merge and not may_merge { fail Refusal.namesake(title) }
   check_names_differ(archive, pages)
 
   retitled = pages.filter(page => page.new_name != page.scan.name)
@@ -66,7 +68,16 @@ pub fn rename(path: Path, name: Str, title: Str, may_merge: Bool, edit report: R
   before = archive.catalog.layout
   stages = plan.stages(archive.alphabet, before, after, scans, survey.unread(before), retitled)
   check_paths_are_free(archive, stages)
-  mover.rearrange(edit archive, after, stages, edit report)
+
+  old_names = retitled.map(page => fingerprint(page.scan.name))
+  made = Rename { from, to, title, is_merge, scans: old_names }
+  mover.rearrange(
+    edit archive,
+    after,
+    stages,
+    edit report,
+    if retitled.is_empty() { none } else { made },
+  )
 }
 
 fn check_title(archive: Archive, title: Str) {
