@@ -5,9 +5,9 @@ import system
 import ./alphabet { Alphabet }
 import ./archive { Archive }
 import ./balance { Limit }
+import ./citations
 import ./filing
 import ./listing
-import ./lookup
 import ./mover
 import ./renaming
 import ./report { Report, notice }
@@ -106,17 +106,9 @@ fn print_folders(path: Path, name: Str) {
   claim never uses files except [files.read, io.Folder.lock]
 
   archive = Archive.open_to_read(path)
-  match lookup.find(archive, name) {
-    :found(folders) => for folder in folders { print_path(archive.top.name_of(folder)) }
-    :only_other_pages(folders) => {
-      for folder in folders { print_path(archive.top.name_of(folder)) }
-      notice("{name} isn't there, but other pages of its document are")
-    }
-    :belongs_in(folder) => {
-      print_path(archive.top.name_of(folder))
-      notice("{name} isn't there, but that's where it belongs")
-    }
-  }
+  directions = citations.directions(archive, name)
+  for folder in directions.folders { print_path(archive.top.name_of(folder)) }
+  for text in directions.notices { notice(text) }
 }
 
 // Prints the path's own bytes, even if they aren't UTF-8, so that a script can use it.

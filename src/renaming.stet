@@ -2,6 +2,7 @@
 import system { raw_name_bytes }
 import unicode
 import ./archive { Archive, is_hidden }
+import ./citations
 import ./documents
 import ./filing
 import ./history { Rename, fingerprint }
@@ -9,7 +10,7 @@ import ./labels { join }
 import ./lookup
 import ./mover
 import ./plan { Stage }
-import ./report { Report }
+import ./report { Report, notice }
 import ./scans { Retitled, Scan }
 import ./survey { Survey }
 
@@ -47,7 +48,11 @@ pub Refusal is Shown {
 // `name` is the document's title, or that of one of its scans.
 pub fn rename(path: Path, name: Str, title: Str, may_merge: Bool, edit report: Report) {
   var archive = filing.open(path, edit report)
-  from = lookup.document(archive, name) else fail Refusal.no_document(name)
+  from = lookup.document(archive, name) else {
+    for lead in citations.leads(archive, name) { notice(lead.notice()) }
+    fail Refusal.no_document(name)
+  }
+
   check_title(archive, title)
   to = archive.alphabet.key(title)
 
