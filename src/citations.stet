@@ -3,6 +3,7 @@ import ./archive { Archive }
 import ./documents
 import ./history { fingerprint }
 import ./lookup { Answer }
+import ./sight { Sight }
 
 // What a former name has become. If its document `has_left`, `present` may now be another's.
 pub data Lead { former: Text, present: Text, has_left: Bool }
@@ -40,7 +41,8 @@ pub fn leads(archive: Archive, name: Str) -> List<Lead> {
 pub data Directions { folders: Set<Text> = Set(), notices: List<Text> = [] }
 
 pub fn directions(archive: Archive, name: Str) -> Directions {
-  own = lookup.find(archive, name)
+  sight = Sight.of(archive)
+  own = lookup.find(archive, sight, name)
   var all = leads(archive, name), directions = Directions {}
   if all.is_empty() and own is :belongs_in(_) {
     all = leads(archive, documents.title(name, archive.catalog.page_numbers))
@@ -52,7 +54,7 @@ pub fn directions(archive: Archive, name: Str) -> Directions {
   for lead in all {
     directions.notices.push(lead.notice())
     if own is :found(_) or lead.has_left { continue }
-    directions.add(lead.present, lookup.find(archive, lead.present))
+    directions.add(lead.present, lookup.find(archive, sight, lead.present))
   }
 
   if directions.folders.is_empty() { directions.add(name, own) }

@@ -185,11 +185,106 @@ test "no fault loses or hides a scan of an archive with several levels" (seed: I
   })
 }
 
+// A scan holds its first name, so this finds it by that, whatever it's named now.
+fn paths_holding(name: Str) -> List<Text> {
+  main_host().edit_disk(disk => {
+    disk.files.filter_map((path, contents) => if contents == name.bytes {
+      some(path)
+    } else {
+      none
+    })
+  })
+}
+
+fn folders_holding(names: [Text]) -> Set<Text> {
+  Set.of(names.flat_map(name => paths_holding(name)).map(path => copy parent(path)))
+}
+
+fn folders_found(name: Str) -> Set<Text> {
+  result = run_command("find arc -- {name}")
+  expect result.exit_code == 0 and not result.stderr.contains("isn't there")
+  Set.of(result.stdout.lines().map(line => copy line))
+}
+
+// `names` has each page's old name and its new one. `others` are the pages that it's merged with.
+data Renaming { title: Text, new_title: Text, names: List<(Text, Text)>, others: List<Text> }
+
+fn has_begun() -> Bool {
+  saved = main_host().read_file_bytes("arc/.shelves") else panic("it's an archive")
+  Catalog.decode(saved)?.renames.size == 1
+}
+
+// The simulation may cut the power after any command, so this looks again before each one.
+fn Renaming.expect_found(self) {
+  for (name, new_name) in @names {
+    for asked in [name, new_name] {
+      if not has_begun() { return }
+      folders = folders_holding([name])
+      expect folders_found(asked).keys() is [folder] and folders.has(folder)
+    }
+  }
+
+  pages = @names.map(names => names.0) + @others
+  for title in [@title, @new_title] {
+    // A title that's also a scan's whole name stands for that scan.
+    if pages.has(title) or @names.any(names => names.1 == title) or not has_begun() { continue }
+    folders = folders_holding(pages)
+    expect folders_found(title) == folders
+  }
+}
+
+fn Renaming.survives_faults(self) {
+  (before, names) = (files(), all_names())
+  command = "rename arc --merge -- {@title} {@new_title}"
+  result = simulate(() => run_command(command))
+  if result.exit_code == 0 {
+    finished = all_paths()
+    power_loss()
+    expect all_paths() == finished and has_begun()
+  }
+
+  expect names.all(name => not paths_holding(name).is_empty())
+  expect has_begun() or files() == before
+  @expect_found()
+
+  // Once it has begun, the next run finishes it, and then finds that the old title has gone.
+  is_gone = has_begun() and icelandic().key(@title) != icelandic().key(@new_title)
+  expect run_command(command).exit_code == if is_gone { 2 } else { 0 }
+  expect has_begun()
+  expect_none_crowded()
+  @expect_found()
+
+  new_names = Map.of_pairs(@names)
+  for name in names {
+    expect paths_holding(name) is [path] and file_name(path) == (new_names.get(name) else name)
+  }
+
+  expect folders_holding(new_names.keys() + @others).size == 1
+  expect run_ok("tidy arc") == "Moved 0 scans and 0 folders.\n"
+}
+
+test "a rename is all or nothing, and its pages are found by either name, whatever fails"
+    with scenarios {
+  (new_title, others) = each(("Ð", ""), ("d", ""), ("Ö", ""), ("A", "A_p9"))
+  on_machine(() => {
+    start_archive(2, "A_p9 B D_p1 D_p2 E F")
+    put("arc", "D_p3")
+    names = [1, 2, 3].map(page => ("D_p{page}", "{new_title}_p{page}"))
+    Renaming {
+      title: "D",
+      new_title,
+      names,
+      others: others.words().map(name => copy name),
+    }.survives_faults()
+  })
+}
+
 table Racer      | command: Str {
   splitting      | "add arc in/C"
   adding_a_level | "add arc in/Ö"
   joining        | "remove arc A B --to out"
   tidying        | "tidy arc"
+  renaming       | "rename arc D Ö"
   finding        | "find arc B"
 }
 

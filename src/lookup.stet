@@ -1,11 +1,11 @@
 // Finds a name's folder without changing anything, even if a rearrangement was interrupted.
 part lookup_rules
 
-import io
 import ./alphabet { Key }
-import ./archive { Archive, is_scan }
+import ./archive { Archive }
 import ./labels
 import ./plan { Stage, Step }
+import ./sight { Sight }
 
 pub type Answer =
   | found(folders: List<Text>)  // more than one only while a document's pages are on the move
@@ -14,14 +14,14 @@ pub type Answer =
 
 // Looks for a scan of this name, then for a document with this title, and then for any pages of the
 // document that such a scan would belong to.
-pub fn find(archive: Archive, name: Str) -> Answer {
+pub fn find(archive: Archive, sight: Sight, name: Str) -> Answer {
   claim never uses files except [files.read]
 
   // A name is only said to be in a folder where it has been seen, or a page with that title has.
   claim if succeeds and result is :found(folders) {
     folders.size > 0 and every folder in folders {
-      Archive.has_scan(_, folder, name) returned true
-        or any has_page(_, seen_in, document) returned true {
+      Sight.has_scan(_, _, folder, name) returned true
+        or any Sight.has_page(_, _, seen_in, document) returned true {
           seen_in == folder and document == archive.alphabet.key(name)
         }
     }
@@ -29,7 +29,7 @@ pub fn find(archive: Archive, name: Str) -> Answer {
 
   claim if succeeds and result is :only_other_pages(folders) {
     folders.size > 0 and every folder in folders {
-      any has_page(_, seen_in, document) returned true {
+      any Sight.has_page(_, _, seen_in, document) returned true {
         seen_in == folder and document == archive.key(name)
       }
     }
@@ -37,26 +37,27 @@ pub fn find(archive: Archive, name: Str) -> Answer {
 
   // Every folder in which the scan may be is looked in, until it's seen. That one is the answer.
   claim if succeeds {
-    (result is :found([folder]) and Archive.has_scan(_, folder, name) returned true)
+    (result is :found([folder]) and Sight.has_scan(_, _, folder, name) returned true)
       or every folder in folders_to_search(archive, archive.key(name)) {
-        Archive.has_scan(_, folder, name) returned false
+        Sight.has_scan(_, _, folder, name) returned false
       }
   }
 
   key = archive.key(name)
   folders = folders_to_search(archive, key)
   for at, folder in folders {
-    invariant every done in folders[..at] { Archive.has_scan(_, done, name) returned false }
+    invariant every done in folders[..at] { Sight.has_scan(_, _, done, name) returned false }
 
-    if archive.has_scan(folder, name) { return :found([folder]) }
+    if sight.has_scan(archive, folder, name) { return :found([folder]) }
   }
 
   // A document's own title may end with what looks like an extension or a page number.
   title = archive.alphabet.key(name)
-  with_title = folders_to_search(archive, title).filter(folder => has_page(archive, folder, title))
+  with_title =
+    folders_to_search(archive, title).filter(folder => sight.has_page(archive, folder, title))
   if not with_title.is_empty() { return :found(with_title) }
 
-  with_pages = folders.filter(folder => has_page(archive, folder, key))
+  with_pages = folders.filter(folder => sight.has_page(archive, folder, key))
   if not with_pages.is_empty() { return :only_other_pages(with_pages) }
 
   :belongs_in(present_home(archive, key))
@@ -64,16 +65,15 @@ pub fn find(archive: Archive, name: Str) -> Answer {
 
 // Returns the key of the document that `find` finds by this name, if it finds one.
 pub fn document(archive: Archive, name: Str) -> Key? {
+  sight = Sight.of(archive)
   key = archive.key(name)
-  if folders_to_search(archive, key).any(folder => archive.has_scan(folder, name)) { return key }
-  title = archive.alphabet.key(name)
-  is_there = folders_to_search(archive, title).any(folder => has_page(archive, folder, title))
-  if is_there { title } else { none }
-}
+  if folders_to_search(archive, key).any(folder => sight.has_scan(archive, folder, name)) {
+    return key
+  }
 
-fn has_page(archive: Archive, folder: Str, key: Key) -> Bool {
-  entries = archive.top.list(folder) catch io.Error { reason: :missing | :not_folder, .. } { [] }
-  entries.any(entry => is_scan(entry) and archive.key(entry.name) == key)
+  title = archive.alphabet.key(name)
+  is_there = folders_to_search(archive, title).any(folder => sight.has_page(archive, folder, title))
+  if is_there { title } else { none }
 }
 
 fn folders_to_search(archive: Archive, key: Key) -> List<Text> {
@@ -153,7 +153,9 @@ fn possible_folders(folder: Str, stages: [Stage]) -> List<Text> {
     for step_at, step in stage {
       invariant has_sources(paths, stage[..step_at], first)
 
-      if step is :move_scans(from, to, _) and to == first { paths.push(from) }
+      if step is :move_scans(from, to, _) | :rename_scan(from, to, _, _) and to == first {
+        paths.push(from)
+      }
     }
   }
 

@@ -1,3 +1,4 @@
+import io
 import random
 import system { FakeDisk }
 import ./catalog { Catalog, Rearrangement }

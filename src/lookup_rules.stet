@@ -15,7 +15,9 @@ spec fn covers_the_way(paths: [Text], folder: Str, stages: [Stage]) -> Bool {
 
 spec fn has_sources(paths: [Text], steps: [Step], folder: Str) -> Bool {
   every step in steps {
-    if step is :move_scans(from, to, _) and to == folder { paths.has(from) }
+    if step is :move_scans(from, to, _) | :rename_scan(from, to, _, _) and to == folder {
+      paths.has(from)
+    }
   }
 }
 

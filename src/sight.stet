@@ -1,0 +1,37 @@
+// What a lookup sees in the folders. Once a rename has begun, each page goes by its new name, even
+// if the disk still has the old one.
+import io
+import ./alphabet { Key }
+import ./archive { Archive, is_scan }
+
+// Both maps are by folder and name, and have the pages that the saved steps are to rename.
+pub type Sight {
+  pub readonly new_names: Map<(Text, Text), Text> = Map(),
+  pub readonly old_names: Map<(Text, Text), Text> = Map(),
+}
+
+pub fn Sight.of(archive: Archive) -> Sight {
+  var sight = Sight {}
+  work = archive.catalog.unfinished else return sight
+  for stage in work.stages {
+    for step in stage {
+      :rename_scan(from, _, name, new_name) = step else continue
+      sight.new_names[(from, name)] = new_name
+      sight.old_names[(from, new_name)] = name
+    }
+  }
+
+  sight
+}
+
+pub fn Sight.has_scan(self, archive: Archive, folder: Str, name: Str) -> Bool {
+  if @old_names.get((folder, name)) is some(was) and archive.has_scan(folder, was) { return true }
+  not @new_names.has((folder, name)) and archive.has_scan(folder, name)
+}
+
+pub fn Sight.has_page(self, archive: Archive, folder: Str, key: Key) -> Bool {
+  entries = archive.top.list(folder) catch io.Error { reason: :missing | :not_folder, .. } { [] }
+  entries.any(entry => {
+    is_scan(entry) and archive.key(@new_names.get((folder, entry.name)) else entry.name) == key
+  })
+}
