@@ -6,7 +6,7 @@ import ./lookup { Answer }
 import ./sight { Sight }
 
 // What a former name has become. If its document `has_left`, `present` may now be another's.
-pub data Lead { former: Text, present: Text, has_left: Bool }
+pub data Lead { former: Text, present: Text, is_title: Bool, has_left: Bool }
 
 pub fn Lead.notice(self) -> Text {
   if @has_left {
@@ -28,17 +28,17 @@ pub fn leads(archive: Archive, name: Str) -> List<Lead> {
     if rename.from == key and rename.scans.has(print) {
       present = "{last.title}{ending}"
       if present != name {
-        found.add(Lead { former: name, present, has_left: fate.has_left })
+        found.add(Lead { former: name, present, is_title: false, has_left: fate.has_left })
       }
     } else if rename.from == title and last.to != title {
-      found.add(Lead { former: name, present: last.title, has_left: fate.has_left })
+      found.add(Lead { former: name, present: last.title, is_title: true, has_left: fate.has_left })
     }
   }
 
   found.keys()
 }
 
-pub data Directions { folders: Set<Text> = Set(), notices: List<Text> = [] }
+pub data Directions { folders: Set<Text> = Set(), notices: Set<Text> = Set() }
 
 pub fn directions(archive: Archive, name: Str) -> Directions {
   sight = Sight.of(archive)
@@ -47,18 +47,28 @@ pub fn directions(archive: Archive, name: Str) -> Directions {
   if all.is_empty() and own is :belongs_in(_) {
     all = leads(archive, documents.title(name, archive.catalog.page_numbers))
     if not all.is_empty() {
-      directions.notices.push("{name} isn't there, and wasn't when its document was renamed")
+      directions.notices.add("{name} isn't there, and wasn't when its document was renamed")
     }
   }
 
   for lead in all {
-    directions.notices.push(lead.notice())
+    directions.notices.add(lead.notice())
     if own is :found(_) or lead.has_left { continue }
-    directions.add(lead.present, lookup.find(archive, sight, lead.present))
+    directions.add(lead.present, follow(archive, sight, lead))
   }
 
   if directions.folders.is_empty() { directions.add(name, own) }
   directions
+}
+
+// A title leads to its whole document, even if it's also the name of one scan.
+fn follow(archive: Archive, sight: Sight, lead: Lead) -> Answer {
+  if lead.is_title {
+    folders = lookup.folders_of(archive, sight, archive.alphabet.key(lead.present))
+    if not folders.is_empty() { return :found(folders) }
+  }
+
+  lookup.find(archive, sight, lead.present)
 }
 
 fn Directions.add(edit self, name: Str, answer: Answer) {
@@ -66,11 +76,11 @@ fn Directions.add(edit self, name: Str, answer: Answer) {
     :found(folders) => @folders.extend(folders)
     :only_other_pages(folders) => {
       @folders.extend(folders)
-      @notices.push("{name} isn't there, but other pages of its document are")
+      @notices.add("{name} isn't there, but other pages of its document are")
     }
     :belongs_in(folder) => {
       @folders.add(folder)
-      @notices.push("{name} isn't there, but that's where it belongs")
+      @notices.add("{name} isn't there, but that's where it belongs")
     }
   }
 }

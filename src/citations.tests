@@ -137,6 +137,16 @@ test "a title doesn't lead to the one that took its place after its document was
   })
 }
 
+test "a title leads to all of its document, even if one scan has the new title as its name"
+    with scenarios {
+  on_machine(() => {
+    start_two_ranges("Jón_p1 Páll")
+    rename("Jón Páll --merge")
+    put("arc", "Páll_p2")
+    expect run_command("find arc Jón").stdout == "arc/L – Ö\narc\n"
+  })
+}
+
 test "rename refuses a former name, and gives the present one" with scenarios {
   on_machine(() => {
     start_two_ranges("Jón_p1")

@@ -279,6 +279,33 @@ test "a rename is all or nothing, and its pages are found by either name, whatev
   })
 }
 
+test "so is a rename or a merge in an archive with several levels" (seed: Int, is_merge: Bool)
+    with scenarios {
+  on_machine(() => {
+    var rng = random.new(seed)
+    titles = start_lumpy(edit rng, 2 + rng.below(2), 2).titles.keys()
+    (title, other) = ("{titles[rng.below(titles.size)]}a1a", titles[rng.below(titles.size)])
+    new_title = if is_merge { other } else { "{other}a2a" }
+    names = List.filled_by(1 + rng.below(4), page => ("{title}_p{page}", "{new_title}_p{page}"))
+
+    // The first page is filed, and the others are put beside it and in the folders above.
+    put("arc", names[0].0)
+    _ = run_ok("tidy arc")
+    var folder = copy parent(paths_holding(names[0].0)[0])
+    for (name, _) in names[1..] {
+      put(folder, name)
+      if folder != "arc" { folder = copy parent(folder) }
+    }
+
+    Renaming {
+      title,
+      new_title,
+      names,
+      others: if is_merge { [other] } else { [] },
+    }.survives_faults()
+  })
+}
+
 table Racer      | command: Str {
   splitting      | "add arc in/C"
   adding_a_level | "add arc in/Ö"

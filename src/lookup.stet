@@ -52,12 +52,10 @@ pub fn find(archive: Archive, sight: Sight, name: Str) -> Answer {
   }
 
   // A document's own title may end with what looks like an extension or a page number.
-  title = archive.alphabet.key(name)
-  with_title =
-    folders_to_search(archive, title).filter(folder => sight.has_page(archive, folder, title))
+  with_title = folders_of(archive, sight, archive.alphabet.key(name))
   if not with_title.is_empty() { return :found(with_title) }
 
-  with_pages = folders.filter(folder => sight.has_page(archive, folder, key))
+  with_pages = folders_of(archive, sight, key)
   if not with_pages.is_empty() { return :only_other_pages(with_pages) }
 
   :belongs_in(present_home(archive, key))
@@ -72,8 +70,12 @@ pub fn document(archive: Archive, name: Str) -> Key? {
   }
 
   title = archive.alphabet.key(name)
-  is_there = folders_to_search(archive, title).any(folder => sight.has_page(archive, folder, title))
-  if is_there { title } else { none }
+  if folders_of(archive, sight, title).is_empty() { none } else { title }
+}
+
+// Returns the folders that have a page of the document.
+pub fn folders_of(archive: Archive, sight: Sight, key: Key) -> List<Text> {
+  folders_to_search(archive, key).filter(folder => sight.has_page(archive, folder, key))
 }
 
 fn folders_to_search(archive: Archive, key: Key) -> List<Text> {

@@ -8,14 +8,14 @@ const words: List<Text> = [
 
 type Word = Int where 0 <= it < 12
 
-table Mark | before: Str | after: Str {
-  p        | "_p"        | ""
-  unpaged  | ""          | ""
-  bare     | "_"         | ""
-  leaf     | "-PG-00"    | "v"
-  bls      | ",bls."     | ""
-  page     | "_(Page_"   | ")"
-  sida     | "_síða"     | ""
+pub table Mark | before: Str | after: Str {
+  p            | "_p"        | ""
+  unpaged      | ""          | ""
+  bare         | "_"         | ""
+  leaf         | "-PG-00"    | "v"
+  bls          | ",bls."     | ""
+  page         | "_(Page_"   | ")"
+  sida         | "_síða"     | ""
 }
 
 table Extension | text: Str {
@@ -63,6 +63,12 @@ pub fn Spelling.of(self, title: Str) -> Text {
 pub fn Name.text(self) -> Text {
   page = if @mark is :unpaged { "" } else { "{@mark.before}{@page}{@mark.after}" }
   @spelling.of(@title() + page) + @extension.text
+}
+
+// Returns what the scan keeps of its name when it's given another title.
+pub fn Name.ending(self, has_bare_pages: Bool) -> Text {
+  if @mark is :unpaged or (@mark is :bare and not has_bare_pages) { return @extension.text }
+  @spelling.of("{@mark.before.replace("_(", "(")}{@page}{@mark.after}") + @extension.text
 }
 
 // Returns the title of the document that the scan is a page of.
