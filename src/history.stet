@@ -1,4 +1,6 @@
 // The renames that an archive remembers, and where they have led.
+part history_rules
+
 import crc
 import ./alphabet { Key }
 
@@ -14,10 +16,43 @@ pub data Fate { last: Size, has_left: Bool }
 
 // Returns the fate of each rename's document. It goes backward, so as to look at each rename once.
 pub fn fates(renames: [Rename]) -> List<Fate> {
+  claim result.size == renames.size
+  claim every at in 0..renames.size {
+    (result[at].last, result[at].has_left) == followed(renames, at, at + 1)
+  }
+
+  // Nobody is led back to an earlier rename, or to a title that's out of date.
+  claim every at, fate in result {
+    at <= fate.last < renames.size and (fate.has_left or is_still_its_title(renames, fate.last))
+  }
+
   // For a title, the next rename that ends some document's time under it.
   var next = Map<Key, Size>()
   var all = List.filled_by(renames.size, at => Fate { last: at, has_left: false })
   for at, rename in reverse renames {
+    invariant all.size == renames.size
+    invariant every todo in 0..at { all[todo] == Fate { last: todo, has_left: false } }
+    invariant every done in at..all.size {
+      (all[done].last, all[done].has_left) == followed(renames, done, done + 1)
+        and done <= all[done].last < renames.size
+        and (all[done].has_left or is_still_its_title(renames, all[done].last))
+    }
+
+    invariant every _, later in next { at <= later < renames.size }
+    invariant every todo in 0..at {
+      if next.get(renames[todo].to) is some(later) {
+        followed(renames, todo, at)
+          == if renames[later].from == renames[todo].to {
+            followed(renames, later, later + 1)
+          } else {
+            (todo, true)
+          }
+      } else {
+        followed(renames, todo, at) == (todo, false)
+          and every done in at..renames.size { not ends_title(renames[done], renames[todo].to) }
+      }
+    }
+
     if next.get(rename.to) is some(later) {
       all[at] = if renames[later].from == rename.to {
         all[later]

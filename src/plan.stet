@@ -46,6 +46,15 @@ pub fn stages(
     and every scan in scans { is_filed(scan, before) }
   claim if is_only_above { moves_no_scans(result) }
 
+  // Each of the `retitled` gets its new name, and no other scan is renamed.
+  claim every page in retitled {
+    any stage in result {
+      any step in stage { renames(step, page) }
+    }
+  }
+
+  claim every stage in result { renames_only(stage, retitled) }
+
   reuse = Reuse.choose(before, after, scans, unread)
   old_paths = labels.all_paths(alphabet, before)
   var taken = Set<Text>()
@@ -65,9 +74,12 @@ pub fn stages(
     scan_moves(scans, after, old_paths, folders.paths),
   ]
 
+  spec renaming = all[1]
   top = after.depth() - 1
   for level in 0..max(before.depth(), after.depth()) {
     invariant if is_only_above { moves_no_scans(all) }
+    invariant all.size > 1 and all[1] == renaming
+    invariant every stage in all { renames_only(stage, retitled) }
 
     all.push((folders.moved.get(level) else []) + drops(level, old_paths, reuse))
     if level < top { all.push(folders.relabeled[level]) }
@@ -80,6 +92,18 @@ pub fn stages(
 
 spec fn is_filed(scan: Scan, layout: Layout) -> Bool {
   scan.folder is some(place) and place.level == 0 and layout.levels[0].holds(place.index, scan.key)
+}
+
+spec fn renames(step: Step, page: Retitled) -> Bool {
+  step is :rename_scan(_, _, name, new_name)
+    and name == page.scan.name
+    and new_name == page.new_name
+}
+
+spec fn renames_only(stage: [Step], retitled: [Retitled]) -> Bool {
+  every step in stage {
+    step is not :rename_scan(_, _, _, _) or any page in retitled { renames(step, page) }
+  }
 }
 
 spec fn has_no_scans(stage: [Step]) -> Bool {

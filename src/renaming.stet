@@ -1,7 +1,7 @@
 // Gives a document another title. All is checked first, and then it's saved as one rearrangement.
 import system { raw_name_bytes }
 import unicode
-import ./archive { Archive, is_hidden }
+import ./archive { Archive, is_hidden, is_scan_name }
 import ./citations
 import ./documents
 import ./filing
@@ -47,6 +47,11 @@ pub Refusal is Shown {
 
 // `name` is the document's title, or that of one of its scans.
 pub fn rename(path: Path, name: Str, title: Str, may_merge: Bool, edit report: Report) {
+  // Nothing is saved or renamed until the new names have passed their checks.
+  claim before mover.rearrange(_, _, steps, _, _) {
+    check_names_differ returned _ and check_paths_are_free(_, steps) returned _
+  }
+
   var archive = filing.open(path, edit report)
   from = lookup.document(archive, name) else {
     for lead in citations.leads(archive, name) { notice(lead.notice()) }
@@ -95,6 +100,13 @@ fn check_title(archive: Archive, title: Str) {
 }
 
 fn new_name_of(archive: Archive, name: Str, title: Str) -> Text {
+  require not title.is_empty()
+
+  // The page is still a scan, and one of the new title's document.
+  claim if succeeds {
+    is_scan_name(result) and archive.key(result) == archive.alphabet.key(title)
+  }
+
   new_name = "{title}{documents.ending(name, archive.catalog.page_numbers)}"
   if is_hidden(new_name) { fail Refusal.hidden(new_name) }
   if new_name.has('/') { fail Refusal.has_slash(new_name) }
@@ -107,8 +119,20 @@ fn new_name_of(archive: Archive, name: Str, title: Str) -> Text {
 }
 
 fn check_names_differ(archive: Archive, pages: [Retitled]) {
+  claim succeeds == every j in 0..pages.size {
+    every i in 0..j { pages[i].new_name != pages[j].new_name }
+  }
+
   var seen = Map<Text, Scan>()
-  for page in pages {
+  for at, page in pages {
+    invariant every name: Text {
+      seen.has(name) == any i in 0..at { pages[i].new_name == name }
+    }
+
+    invariant every j in 0..at {
+      every i in 0..j { pages[i].new_name != pages[j].new_name }
+    }
+
     if seen.get(page.new_name) is some(other) {
       fail Refusal.same_name(path_of(archive, other), path_of(archive, page.scan), page.new_name)
     }

@@ -11,6 +11,10 @@ pub type Sight {
 }
 
 pub fn Sight.of(archive: Archive) -> Sight {
+  claim if archive.catalog.unfinished is none {
+    result.new_names.is_empty() and result.old_names.is_empty()
+  }
+
   var sight = Sight {}
   work = archive.catalog.unfinished else return sight
   for stage in work.stages {
@@ -25,6 +29,21 @@ pub fn Sight.of(archive: Archive) -> Sight {
 }
 
 pub fn Sight.has_scan(self, archive: Archive, folder: Str, name: Str) -> Bool {
+  // The scan has been seen under this name, or under the one that it's still to be renamed from.
+  claim if succeeds and result {
+    Archive.has_scan(_, folder, name) returned true
+      or (@old_names.get((folder, name)) is some(was)
+        and Archive.has_scan(_, folder, was) returned true)
+  }
+
+  // Both have been looked for, unless this is a name that a rename has done away with.
+  claim if succeeds and not result {
+    (Archive.has_scan(_, folder, name) returned false or @new_names.has((folder, name)))
+      and if @old_names.get((folder, name)) is some(was) {
+        Archive.has_scan(_, folder, was) returned false
+      }
+  }
+
   if @old_names.get((folder, name)) is some(was) and archive.has_scan(folder, was) { return true }
   not @new_names.has((folder, name)) and archive.has_scan(folder, name)
 }
