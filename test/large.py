@@ -51,12 +51,12 @@ def check_settled(top, names, limit):
     assert shelves("tidy", top) == b"Moved 0 scans and 0 folders.\n"
 
 
-def kill_while_rearranging(top, limit):
-    """Kills a run just after it has changed the catalog twice."""
+def kill_while_rearranging(top, arguments, saves):
+    """Kills a run just after it has changed the catalog that many times."""
     catalog = os.path.join(top, b".shelves")
     seen, changes = os.stat(catalog).st_mtime_ns, 0
-    run = subprocess.Popen([PROGRAM, "init", top, "--alphabet", ALPHABET, "--limit", str(limit)])
-    while changes < 2 and run.poll() is None:
+    run = subprocess.Popen([PROGRAM, *arguments], stdout=subprocess.DEVNULL)
+    while changes < saves and run.poll() is None:
         time.sleep(0.002)
         now = os.stat(catalog).st_mtime_ns
         seen, changes = now, changes + (now != seen)
@@ -77,10 +77,39 @@ def many_scans():
 
     # A lower limit splits every range and adds a level. A higher one undoes that.
     for limit in [20, 500]:
-        kill_while_rearranging(b"many", limit)
+        command = ["init", "many", "--alphabet", ALPHABET, "--limit", str(limit)]
+        kill_while_rearranging(b"many", command, saves=2)
         check_lookups(b"many", names)
         shelves("tidy", "many")
         check_settled(b"many", names, limit)
+
+
+def killed_rename():
+    others = {f"{name} p1.tif".encode() for name in FIRST_NAMES}
+    pages = {f"Bók p{page}.tif".encode(): f"Saga p{page}.tif".encode() for page in range(DOCUMENTS)}
+    create(b"book", others | pages.keys())
+    shelves("init", "book", "--alphabet", ALPHABET, "--limit", "3")
+    kill_while_rearranging(b"book", ["rename", "book", "Bók", "Saga"], saves=1)
+
+    found = folders_by_name(b"book")
+    assert len(found) == len(others) + len(pages)
+    for names in random.sample(sorted(pages.items()), min(len(pages), 10)):
+        (folder,) = [found[name] for name in names if name in found]
+        assert all(shelves("find", "book", name) == folder + b"\n" for name in names), names
+    shelves("tidy", "book")
+    check_settled(b"book", others | set(pages.values()), 3)
+
+
+def awkward_rename():
+    """The titles aren't UTF-8, and the longest new name has 255 bytes."""
+    endings = [b" p1.tif", "\u3000p1.tif".encode(), "\U00010100p1.tif".encode()]
+    create(b"latin", [b"J\xf3n" + ending for ending in endings])
+    shelves("init", "latin", "--alphabet", ALPHABET, "--limit", "2")
+    title = b"P\xe1ll" + b"\xff" * 241
+    lines = [b"J\xf3n%s -> %s%s\n" % (ending, title, ending) for ending in endings]
+    assert shelves("rename", "latin", b"j\xf3n", title).startswith(b"".join(lines))
+    check_lookups(b"latin", {title + ending for ending in endings})
+    assert shelves("find", "latin", b"J\xf3n p1.tif") == "latin/A – Ö\n".encode()
 
 
 def awkward_names():
@@ -99,4 +128,6 @@ def awkward_names():
 
 random.seed(1703)
 many_scans()
+killed_rename()
+awkward_rename()
 awkward_names()

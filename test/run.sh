@@ -26,3 +26,12 @@ code=0
 [ $code = 1 ] || fail "add exited with $code"
 expect_file Dóra.tif
 expect_file "$("$PROGRAM" find arc Egill.tif)/Egill.tif"
+
+# A rename doesn't leave behind a page that's still being written.
+exec 3> 'arc/Egill p2.tif'
+"$PROGRAM" rename arc Egill Einar
+echo whole >&3
+exec 3>&-
+folder=$("$PROGRAM" find arc Egill)
+expect_file "$folder/Einar.tif"
+[ "$(cat "$folder/Einar p2.tif")" = whole ] || fail "the open page wasn't renamed whole"
