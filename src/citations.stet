@@ -41,8 +41,8 @@ pub fn leads(archive: Archive, name: Str) -> List<Lead> {
 pub data Directions { folders: Set<Text> = Set(), notices: Set<Text> = Set() }
 
 pub fn directions(archive: Archive, name: Str) -> Directions {
-  sight = Sight.of(archive)
-  own = lookup.find(archive, sight, name)
+  var sight = Sight.of(archive)
+  own = lookup.find(archive, edit sight, name)
   var all = leads(archive, name), directions = Directions {}
   if all.is_empty() and own is :belongs_in(_) {
     all = leads(archive, documents.title(name, archive.catalog.page_numbers))
@@ -54,7 +54,7 @@ pub fn directions(archive: Archive, name: Str) -> Directions {
   for lead in all {
     directions.notices.add(lead.notice())
     if own is :found(_) or lead.has_left { continue }
-    directions.add(lead.present, follow(archive, sight, lead))
+    directions.add(lead.present, follow(archive, edit sight, lead))
   }
 
   if directions.folders.is_empty() { directions.add(name, own) }
@@ -62,13 +62,13 @@ pub fn directions(archive: Archive, name: Str) -> Directions {
 }
 
 // A title leads to its whole document, even if it's also the name of one scan.
-fn follow(archive: Archive, sight: Sight, lead: Lead) -> Answer {
+fn follow(archive: Archive, edit sight: Sight, lead: Lead) -> Answer {
   if lead.is_title {
-    folders = lookup.folders_of(archive, sight, archive.alphabet.key(lead.present))
+    folders = lookup.folders_of(archive, edit sight, archive.alphabet.key(lead.present))
     if not folders.is_empty() { return :found(folders) }
   }
 
-  lookup.find(archive, sight, lead.present)
+  lookup.find(archive, edit sight, lead.present)
 }
 
 fn Directions.add(edit self, name: Str, answer: Answer) {

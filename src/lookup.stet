@@ -14,7 +14,7 @@ pub type Answer =
 
 // Looks for a scan of this name, then for a document with this title, and then for any pages of the
 // document that such a scan would belong to.
-pub fn find(archive: Archive, sight: Sight, name: Str) -> Answer {
+pub fn find(archive: Archive, edit sight: Sight, name: Str) -> Answer {
   claim never uses files except [files.read]
 
   // A name is only said to be in a folder where it has been seen, or a page with that title has.
@@ -52,10 +52,10 @@ pub fn find(archive: Archive, sight: Sight, name: Str) -> Answer {
   }
 
   // A document's own title may end with what looks like an extension or a page number.
-  with_title = folders_of(archive, sight, archive.alphabet.key(name))
+  with_title = folders_of(archive, edit sight, archive.alphabet.key(name))
   if not with_title.is_empty() { return :found(with_title) }
 
-  with_pages = folders_of(archive, sight, key)
+  with_pages = folders_of(archive, edit sight, key)
   if not with_pages.is_empty() { return :only_other_pages(with_pages) }
 
   :belongs_in(present_home(archive, key))
@@ -63,18 +63,18 @@ pub fn find(archive: Archive, sight: Sight, name: Str) -> Answer {
 
 // Returns the key of the document that `find` finds by this name, if it finds one.
 pub fn document(archive: Archive, name: Str) -> Key? {
-  sight = Sight.of(archive)
+  var sight = Sight.of(archive)
   key = archive.key(name)
   if folders_to_search(archive, key).any(folder => sight.has_scan(archive, folder, name)) {
     return key
   }
 
   title = archive.alphabet.key(name)
-  if folders_of(archive, sight, title).is_empty() { none } else { title }
+  if folders_of(archive, edit sight, title).is_empty() { none } else { title }
 }
 
 // Returns the folders that have a page of the document.
-pub fn folders_of(archive: Archive, sight: Sight, key: Key) -> List<Text> {
+pub fn folders_of(archive: Archive, edit sight: Sight, key: Key) -> List<Text> {
   folders_to_search(archive, key).filter(folder => sight.has_page(archive, folder, key))
 }
 

@@ -4,10 +4,11 @@ import io
 import ./alphabet { Key }
 import ./archive { Archive, is_scan }
 
-// Both maps are by folder and name, and have the pages that the saved steps are to rename.
+// The names are by folder and name, and are those of the pages that the saved steps are to rename.
 pub type Sight {
   pub readonly new_names: Map<(Text, Text), Text> = Map(),
   pub readonly old_names: Map<(Text, Text), Text> = Map(),
+  documents: Map<Text, Set<Key>> = Map(),  // in each folder that has been read
 }
 
 pub fn Sight.of(archive: Archive) -> Sight {
@@ -48,9 +49,14 @@ pub fn Sight.has_scan(self, archive: Archive, folder: Str, name: Str) -> Bool {
   not @new_names.has((folder, name)) and archive.has_scan(folder, name)
 }
 
-pub fn Sight.has_page(self, archive: Archive, folder: Str, key: Key) -> Bool {
+// Thousands of documents may once have had one title, so each folder is read only once.
+pub fn Sight.has_page(edit self, archive: Archive, folder: Str, key: Key) -> Bool {
+  if not @documents.has(folder) { @documents[folder] = @documents_in(archive, folder) }
+  @documents[folder].has(key)
+}
+
+fn Sight.documents_in(self, archive: Archive, folder: Str) -> Set<Key> {
   entries = archive.top.list(folder) catch io.Error { reason: :missing | :not_folder, .. } { [] }
-  entries.any(entry => {
-    is_scan(entry) and archive.key(@new_names.get((folder, entry.name)) else entry.name) == key
-  })
+  scans = entries.filter(is_scan)
+  Set.of(scans.map(scan => archive.key(@new_names.get((folder, scan.name)) else scan.name)))
 }
