@@ -81,5 +81,7 @@
 - The command that finishes an interrupted rename lists the scans that it renames. If that's the
   same `rename` again, it finishes the work and is then refused, since no document is OLD any more.
 - If something takes a page's new name during an interruption, the rename stops until it's moved.
+- `find` doesn't say that a title "is now" itself, if it was only respelled or its document got it
+  back.
 - A former scan name leads to that scan, even if another document has its old title today. Any other
   page name with a former title leads to the renamed document, unless one has that title today.
