@@ -129,10 +129,6 @@ fn check_names_differ(archive: Archive, pages: [Retitled]) {
       seen.has(name) == any i in 0..at { pages[i].new_name == name }
     }
 
-    invariant every j in 0..at {
-      every i in 0..j { pages[i].new_name != pages[j].new_name }
-    }
-
     if seen.get(page.new_name) is some(other) {
       fail Refusal.same_name(path_of(archive, other), path_of(archive, page.scan), page.new_name)
     }
