@@ -1,10 +1,9 @@
 # Notes
 
 ## Open questions about the spec
-- **Is a document that leaves the archive, and is then added again, the same one?** Here it is, so
-  its former titles still lead to it. That suits pages that were taken out to be scanned again, but
-  `add` can't tell those from a namesake's. A document that takes the free title by a `rename` is
-  known to be another, and the former titles don't lead to it.
+- **Is one `tidy` soon enough for the books that were parted before spreads were pages?** Until
+  then, such a book is only gathered when one of its pages is added, removed or renamed. To gather
+  them all on the first `add` of anything would meet rule 3 sooner, but break rule 5.
 
 ## Rules that must always hold
 1. No scan is ever lost or overwritten, even if the power fails. Only `rename` renames one.
@@ -18,12 +17,22 @@
 8. A rename is all or nothing. Even if it's interrupted, it ends with all the pages under one title
    in one folder. Ranges split and join only as their final contents need.
 9. Given any title that a document has had, `find` gives its folder or its present title. It never
-   leads to a document that only later took a title along the way.
+   leads to a document that only later took a title along the way. But a document that leaves the
+   archive, and whose title is later added again, counts as the same one.
 10. Once an interrupted command has been run again, no range is crowded.
+11. A spread belongs to the same document as a single page with the same title.
+12. A name that doesn't end in a spread has the same title as before spreads were pages.
 
 ## Other rules
-- A page is a name that ends in a page word and a number. A bare number isn't a page unless the
-  archive asks for that.
+- A page is a name that ends in a page word and a number, or in a spread. A bare number isn't a page
+  unless the archive asks for that.
+- A spread's dash is `-` or `–`, and no other that looks like them. `Bók bls 3p-4` is a spread of
+  `Bók`, and not page 4 of `Bók bls 3`.
+- A spread that was filed as a document of its own may be in another range than its book. Every
+  command sees it there, and `find` prints each folder that has pages of the book. A change that
+  reads its folder sends it to its book, as it would a misfiled scan.
+- A title or a name that was renamed to a spread's, before spreads were pages, leads to that spread
+  through any later renames of its book.
 - A range isn't disturbed when the range around it splits or joins. It keeps its label, its folder
   and its files, though its path changes.
 - Neighbors are thin when one is empty, or both together fill at most two thirds of the limit. So a
