@@ -8,21 +8,36 @@ pub type PageNumbers = marked | bare
 const page_words: List<Text> = ["p", "pg", "page", "bls", "síða"]
 const max_extension_size = 5
 
-// Returns the name without its extension and its page number, in folded form.
+// Returns the name without its extension and its page number or spread, in folded form.
 pub fn title(name: Str, page_numbers: PageNumbers) -> Text {
   whole = folded(name)
   stem = without_end_gap(without_extension(whole))
-  before_number = without_number(stem) else return stem
+  without_spread(stem) else without_single_page(stem, page_numbers)
+}
+
+// Returns what precedes a final spread, such as "bls 4v–5r", or none if there's no spread.
+fn without_spread(stem: Str) -> Str? {
+  dashed = try before_number(stem)
+  first_page = try (dashed.strip_suffix("-") else dashed.strip_suffix("–"))
+  without_page_word(try without_number(first_page))
+}
+
+fn without_single_page(stem: Str, page_numbers: PageNumbers) -> Str {
+  unnumbered = without_number(stem) else return stem
+  without_page_word(unnumbered) else match page_numbers {
+    :marked => stem
+    :bare => unnumbered
+  }
+}
+
+fn without_page_word(text: Str) -> Str? {
   for word in page_words {
-    if before_number.strip_suffix(word) is some(rest) and not ends_with_letter(rest) {
+    if text.strip_suffix(word) is some(rest) and not ends_with_letter(rest) {
       return without_end_gap(rest)
     }
   }
 
-  match page_numbers {
-    :marked => stem
-    :bare => before_number
-  }
+  none
 }
 
 // Returns what follows the title when a scan is renamed: its page, with the one space or mark
@@ -65,11 +80,13 @@ fn without_extension(name: Str) -> Str {
 
 // Returns what precedes a final number, which may have a letter after it, as "12v" has for the back
 // of leaf 12. Returns none if there's no such number.
-fn without_number(stem: Str) -> Str? {
+fn before_number(stem: Str) -> Str? {
   numbered = if stem.bytes.last() is some('a'..='z') { stem[..stem.size - 1] } else { stem }
   (rest, digits) = unicode.split_suffix_where(numbered, c => c.is_digit())
-  if digits.is_empty() { none } else { without_end_gap(rest) }
+  if digits.is_empty() { none } else { rest }
 }
+
+fn without_number(stem: Str) -> Str? { without_end_gap(try before_number(stem)) }
 
 fn without_end_gap(text: Str) -> Str { unicode.split_suffix_where(text, is_gap).0 }
 

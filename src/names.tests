@@ -16,6 +16,8 @@ pub table Mark | before: Str | after: Str {
   bls          | ",bls."     | ""
   page         | "_(Page_"   | ")"
   sida         | "_síða"     | ""
+  spread       | "_bls_"     | "-7"
+  open_leaves  | ",P."       | "v–02r"
 }
 
 table Extension | text: Str {
