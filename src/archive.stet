@@ -1,7 +1,7 @@
 // An open archive: its folder, its catalog, and the lock that keeps other runs out meanwhile.
 import io
 import system
-import ./alphabet { Alphabet, Key }
+import ./alphabet { Alphabet, Key, gap }
 import ./catalog { Catalog }
 import ./documents
 import ./labels
@@ -82,6 +82,24 @@ pub fn Archive.save(edit self, take catalog: Catalog) {
 // Returns the key of the document that a scan with this name belongs to.
 pub fn Archive.key(self, name: Str) -> Key {
   @alphabet.key(documents.title(name, @catalog.page_numbers))
+}
+
+// Returns the folders in which a document's pages may be filed, of which its home is the first. A
+// spread that was filed as a document of its own stays in one of the others until that's surveyed.
+pub fn Archive.shelves(self, key: Key) -> List<Place> {
+  (home, level) = (@catalog.layout.home(key), @catalog.layout.levels[0])
+  if level.locate_last(key) == home.index { return [home] }
+  var places = Set.of([home])
+  for beginning in documents.spread_beginnings {
+    page = @alphabet.key(beginning)
+    for prefix in [concat([key, page]), concat([key, [gap], page])] {
+      for index in level.locate(prefix)..=level.locate_last(prefix) {
+        places.add(Place { level: 0, index })
+      }
+    }
+  }
+
+  places.keys()
 }
 
 pub fn Archive.path(self, folder: Place?) -> Text {

@@ -40,6 +40,12 @@ fn without_page_word(text: Str) -> Str? {
   none
 }
 
+// Each spread was once a document of its own. Its title was its book's, perhaps a gap, and then
+// something that begins with one of these.
+pub const spread_beginnings: List<Text> = page_words.flat_map(word => {
+  "0123456789".char_list().flat_map(digit => ["{word}{digit}", "{word} {digit}"])
+})
+
 // Returns what follows the title when a scan is renamed: its page, with the one space or mark
 // before that, and its extension.
 pub fn ending(name: Str, page_numbers: PageNumbers) -> Text {

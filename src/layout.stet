@@ -50,6 +50,13 @@ pub fn Level.locate(self, key: [u8]) -> Size {
   @starts.partition_point(start => start <= key) - 1
 }
 
+// Returns the position of the last range that can hold a key that begins with `prefix`.
+pub fn Level.locate_last(self, prefix: [u8]) -> Size {
+  var last = @locate(prefix)
+  while last + 1 < @starts.size and @starts[last + 1].starts_with(prefix) { last += 1 }
+  last
+}
+
 pub fn Level.has_start(self, key: [u8]) -> Bool {
   claim result == any start in @starts { start == key }
 

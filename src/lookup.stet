@@ -8,7 +8,7 @@ import ./plan { Stage, Step }
 import ./sight { Sight }
 
 pub type Answer =
-  | found(folders: List<Text>)  // more than one only while a document's pages are on the move
+  | found(folders: List<Text>)  // more than one only until a document's pages have been gathered
   | only_other_pages(folders: List<Text>)
   | belongs_in(folder: Text)
 
@@ -83,9 +83,9 @@ fn folders_to_search(archive: Archive, key: Key) -> List<Text> {
   claim result.has(range)
   claim if archive.catalog.unfinished is some(work) { covers_the_way(result, range, work.stages) }
 
-  home = archive.path(archive.catalog.layout.home(key))
-  work = archive.catalog.unfinished else return with_folders_above([home])
-  with_folders_above(possible_folders(home, work.stages))
+  shelves = archive.shelves(key).map(place => archive.path(place))
+  work = archive.catalog.unfinished else return with_folders_above(shelves)
+  with_folders_above(shelves.flat_map(shelf => possible_folders(shelf, work.stages)))
 }
 
 // Returns a folder that's there today: the new range's if it has been made, or else the old one's.

@@ -1,7 +1,11 @@
 // The real commands on books that were scanned two pages at a time.
+import random
 import server/scenarios { CommandResult, run_command, write_file }
+import ./early { EarlyArchive }
+import ./labels { file_name, parent }
 import ./main
-import ./scenes { init_command, run_ok }
+import ./scenes { files, init_command, read_tree, run_ok }
+import ./visitor { Holdings }
 
 fn on_machine(scene: fn()) { scenarios.run(main.main, autostart: false, scene) }
 
@@ -68,5 +72,36 @@ test "a rename can't make a scan a spread of another book" with scenarios {
     result = run_command("rename arc Kver {title}")
     expect result.exit_code == 2
       and result.stderr.contains(`"Bók_bls_2-3.tif" wouldn't have the title`)
+  })
+}
+
+fn folders_of(holdings: Holdings, book: Str) -> Set<Text> {
+  pages = files().filter(path => holdings.titles[file_name(path)] == book)
+  Set.of(pages.map(path => "arc/{parent(path)}"))
+}
+
+// Each scan is found where it is, and each book wherever it has pages.
+fn expect_all_found(holdings: Holdings) {
+  expect files().size == holdings.titles.size
+  for path in files() {
+    expect run_ok("find arc {file_name(path)}") == "arc/{parent(path)}\n"
+  }
+
+  for book in Set.of(holdings.titles.values()) {
+    printed = run_ok("find arc '{book}'").lines().map(line => copy line)
+    expect printed.sorted() == folders_of(holdings, book).keys().sorted()
+  }
+}
+
+test "spreads that were filed as documents are found, before and after a tidy gathers them" (
+  seed: Int,
+) with scenarios {
+  on_machine(() => {
+    var rng = random.new(seed)
+    holdings = EarlyArchive.draw(edit rng, 24).create()
+    expect_all_found(holdings)
+    _ = run_ok("tidy arc")
+    holdings.expect_shelved(read_tree())
+    expect_all_found(holdings)
   })
 }
