@@ -84,6 +84,11 @@ pub fn Archive.key(self, name: Str) -> Key {
   @alphabet.key(documents.title(name, @catalog.page_numbers))
 }
 
+// Returns the key that the scan had before spreads were pages. Only a spread's was different.
+pub fn Archive.early_key(self, name: Str) -> Key {
+  @alphabet.key(documents.early_title(name, @catalog.page_numbers))
+}
+
 // Returns the folders in which a document's pages may be filed, of which its home is the first. A
 // spread that was filed as a document of its own stays in one of the others until that's surveyed.
 pub fn Archive.shelves(self, key: Key) -> List<Place> {

@@ -11,9 +11,18 @@ const max_extension_size = 5
 // Returns the name without its extension and its page number or spread, in folded form.
 pub fn title(name: Str, page_numbers: PageNumbers) -> Text {
   whole = folded(name)
-  stem = without_end_gap(without_extension(whole))
+  stem = stem_of(whole)
   without_spread(stem) else without_single_page(stem, page_numbers)
 }
+
+// Returns the title that the name had before spreads were pages. Archives still have scans that
+// were filed by it.
+pub fn early_title(name: Str, page_numbers: PageNumbers) -> Text {
+  whole = folded(name)
+  without_single_page(stem_of(whole), page_numbers)
+}
+
+fn stem_of(name: Str) -> Str { without_end_gap(without_extension(name)) }
 
 // Returns what precedes a final spread, such as "bls 4v–5r", or none if there's no spread.
 fn without_spread(stem: Str) -> Str? {
@@ -40,8 +49,8 @@ fn without_page_word(text: Str) -> Str? {
   none
 }
 
-// Each spread was once a document of its own. Its title was its book's, perhaps a gap, and then
-// something that begins with one of these.
+// A spread's early title is its book's title, perhaps a gap, and then something that begins with
+// one of these.
 pub const spread_beginnings: List<Text> = page_words.flat_map(word => {
   "0123456789".char_list().flat_map(digit => ["{word}{digit}", "{word} {digit}"])
 })

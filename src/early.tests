@@ -16,6 +16,11 @@ pub data EarlyScan { book: Text, ending: Text, filed_as: Text }
 
 pub fn EarlyScan.name(self) -> Text { @book.replace(" ", "_") + @ending }
 
+// Returns what it keeps of its name when it's given another title.
+pub fn EarlyScan.kept(self) -> Text {
+  if @ending.starts_with("_") { @ending } else { " {@ending}" }
+}
+
 pub data EarlyArchive { limit: Int, has_bare_pages: Bool, scans: List<EarlyScan> }
 
 // These sort among one another's spreads.
@@ -27,7 +32,7 @@ pub fn EarlyArchive.draw(edit rng: Rng, count: Size) -> EarlyArchive {
   has_bare_pages = rng.below(2) == 0
   var scans = List<EarlyScan>()
   for number in 0..count {
-    book = books[rng.below(books.size)]
+    book = if rng.below(3) == 0 { "jón" } else { books[rng.below(books.size)] }
     is_joined = book.bytes.last() is none | some('0'..='9') and rng.below(2) == 0
     word = ["p", "PG", "page_", "bls.", "síða-"][rng.below(5)]
     page = "{if is_joined { "" } else { "_" }}{word}{number}{["", "v"][rng.below(2)]}"

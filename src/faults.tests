@@ -4,6 +4,7 @@ import server/scenarios { check_concurrent, main_host, power_loss, run_command }
 import ./actions { Action, SmallLimit, prepare_init, start_lumpy }
 import ./catalog { Catalog }
 import ./documents { title }
+import ./early { EarlyArchive }
 import ./labels { file_name, parent }
 import ./main
 import ./names { Name }
@@ -185,6 +186,21 @@ test "no fault loses or hides a scan of an archive with several levels" (seed: I
   })
 }
 
+test "no fault loses or hides a spread that was filed as a document of its own" (seed: Int)
+    with scenarios {
+  on_machine(() => {
+    var rng = random.new(seed)
+    names = EarlyArchive.draw(edit rng, 10).create().titles.keys()
+    put("in", "jón_p99-100")
+    command = ["tidy arc", "add arc in", "remove arc {names[0]} --to out"][rng.below(3)]
+    _ = simulate(() => run_command(command))
+    expect_found_in_place()
+    expect run_command(command).exit_code <= 1
+    expect_found_in_place()
+    expect names.all(name => copies_of(name).size > 0)
+  })
+}
+
 // A scan holds its first name, so this finds it by that, whatever it's named now.
 fn paths_holding(name: Str) -> List<Text> {
   main_host().edit_disk(disk => {
@@ -302,6 +318,22 @@ test "so is a rename or a merge in an archive with several levels" (seed: Int, i
       new_title,
       names,
       others: if is_merge { [other] } else { [] },
+    }.survives_faults()
+  })
+}
+
+test "so is the rename of a book whose spreads were filed as documents" (seed: Int) with scenarios {
+  on_machine(() => {
+    var rng = random.new(seed)
+    early = EarlyArchive.draw(edit rng, 10)
+    _ = early.create()
+    pages = early.scans.filter(scan => scan.book == "jón")
+    if pages.is_empty() { return }
+    Renaming {
+      title: "jón",
+      new_title: "Saga",
+      names: pages.map(scan => (scan.name(), "Saga{scan.kept()}")),
+      others: [],
     }.survives_faults()
   })
 }

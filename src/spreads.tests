@@ -1,11 +1,11 @@
 // The real commands on books that were scanned two pages at a time.
 import random
-import server/scenarios { CommandResult, run_command, write_file }
-import ./early { EarlyArchive }
+import server/scenarios { CommandResult, read_file, remove_file, run_command, write_file }
+import ./early { EarlyArchive, EarlyScan }
 import ./labels { file_name, parent }
 import ./main
-import ./scenes { files, init_command, read_tree, run_ok }
-import ./visitor { Holdings }
+import ./scenes { files, init_command, put, read_tree, run_ok }
+import ./visitor { Holdings, follow_labels }
 
 fn on_machine(scene: fn()) { scenarios.run(main.main, autostart: false, scene) }
 
@@ -84,7 +84,7 @@ fn folders_of(holdings: Holdings, book: Str) -> Set<Text> {
 fn expect_all_found(holdings: Holdings) {
   expect files().size == holdings.titles.size
   for path in files() {
-    expect run_ok("find arc {file_name(path)}") == "arc/{parent(path)}\n"
+    expect run_ok("find arc '{file_name(path)}'") == "arc/{parent(path)}\n"
   }
 
   for book in Set.of(holdings.titles.values()) {
@@ -103,5 +103,105 @@ test "spreads that were filed as documents are found, before and after a tidy ga
     _ = run_ok("tidy arc")
     holdings.expect_shelved(read_tree())
     expect_all_found(holdings)
+  })
+}
+
+fn expect_gathered(holdings: Holdings, book: Str) {
+  home = "arc/{follow_labels(read_tree(), book)}"
+  expect folders_of(holdings, book).all(folder => folder == home)
+}
+
+// `endings` has what each scan keeps of its name in a rename.
+fn rename_book(edit holdings: Holdings, edit endings: Map<Text, Text>, name: Str, title: Str) {
+  book = copy holdings.titles[name]
+  command = "rename arc '{name}' {title.replace(" ", "_")}"
+  if title != book and holdings.titles.values().has(title) {
+    expect run_command(command).stderr.contains("--merge")
+  }
+
+  _ = run_ok("{command} --merge")
+  for page in holdings.titles.keys() {
+    if holdings.titles[page] != book { continue }
+    _ = holdings.titles.swap_remove(page)
+    new_name = title.replace(" ", "_") + endings[page]
+    holdings.titles[new_name] = title
+    endings[new_name] = copy endings[page]
+  }
+}
+
+test "each change finds such spreads, gathers their book, and hides no other" (seed: Int)
+    with scenarios {
+  on_machine(() => {
+    var rng = random.new(seed)
+    early = EarlyArchive.draw(edit rng, 24)
+    var holdings = early.create()
+    var endings = Map.of(early.scans, scan => (scan.name(), scan.kept()))
+    for turn in 0..3 {
+      name = copy holdings.titles.keys()[rng.below(holdings.titles.size)]
+      var book = copy holdings.titles[name]
+      match rng.below(4) {
+        0 => {
+          write_file("in{turn}/{name}", "another")
+          expect run_command("add arc in{turn}").stderr.contains("has a scan of that name")
+        }
+        1 => {
+          ending = "_p{100 + turn}-1"
+          page = book.replace(" ", "_") + ending
+          put("in{turn}", page)
+          _ = run_ok("add arc in{turn}")
+          (holdings.titles[page], endings[page]) = (book, ending)
+        }
+        2 => {
+          expect run_ok("remove arc '{name}' --to out").starts_with("Removed 1 scan.")
+          _ = holdings.titles.swap_remove(name)
+        }
+        else => {
+          book = ["ari", "jón", "jón pálsson", "þóra"][rng.below(4)]
+          rename_book(edit holdings, edit endings, name, book)
+        }
+      }
+
+      expect_gathered(holdings, book)
+      expect_all_found(holdings)
+    }
+  })
+}
+
+// Other documents fill the folders between Manntal's first page and its spreads.
+fn start_parted_book() {
+  others = "Ari Bera Dóra Egill Fjóla Gróa Manntal_a Manntal_ab Manntal_b Manntal_ba".words()
+    .map(title => EarlyScan { book: title, ending: "", filed_as: title })
+  spreads = ["_p2-3", "_p4-5", "_p6-7", "_p8-9", "_síða_1-2"].map(ending => EarlyScan {
+    book: "Manntal",
+    ending,
+    filed_as: "Manntal{ending}",
+  })
+
+  first = EarlyScan { book: "Manntal", ending: "_p1", filed_as: "Manntal" }
+  _ = EarlyArchive { limit: 2, has_bare_pages: false, scans: others + spreads + [first] }.create()
+  expect run_ok("find arc Manntal").lines().size > 2
+}
+
+test "adding another document leaves a parted book's ranges alone" with scenarios {
+  on_machine(() => {
+    start_parted_book()
+    before = files()
+    put("in", "Ari_p2")
+    _ = run_ok("remove arc Ari --to out")
+    _ = run_ok("add arc in")
+    expect files().filter(path => path.contains("/Manntal_"))
+      == before.filter(path => path.contains("/Manntal_"))
+  })
+}
+
+test "a rename takes a spread that's loose above the folder where it used to belong"
+    with scenarios {
+  on_machine(() => {
+    start_parted_book()
+    path = files().first_where(path => path.ends_with("síða_1-2")) else panic("it was filed")
+    remove_file("arc/{path}")
+    put("arc/{parent(parent(path))}", file_name(path))
+    expect run_ok("rename arc Manntal Saga").contains("Renamed 6 scans.")
+    expect read_file("{run_ok("find arc Saga").trim_end()}/Saga_síða_1-2") == "Manntal_síða_1-2"
   })
 }

@@ -30,13 +30,16 @@ pub fn Survey.of(archive: Archive, folders: [Place?], edit report: Report) -> Su
   survey
 }
 
-// Reads the homes of both titles. From the folders above those it takes only their own pages, since
-// filing the other scans there would disturb other ranges.
+// Reads the shelves of both titles. From the folders above those it takes only their own pages,
+// since filing the other scans there would disturb other ranges.
 pub fn Survey.for_rename(archive: Archive, from: Key, to: Key, edit report: Report) -> Survey {
   layout = archive.catalog.layout
   var survey = Survey { retitling: Retitling { from, to } }
-  survey.read(archive, [layout.home(from), layout.home(to)], edit report)
-  for folder in Set.of(folders_above(layout, from) + folders_above(layout, to)) {
+  shelves = archive.shelves(from) + archive.shelves(to)
+  survey.read(archive, shelves.map(place => some(place)), edit report)
+  for folder in Set.of(
+    shelves.flat_map(place => folders_above(layout, layout.range(place).start))
+  ) {
     for entry in archive.top.list(archive.path(folder)).filter(is_scan) {
       scan = Scan { name: entry.name, key: archive.key(entry.name), folder }
       if survey.is_page(scan) { survey.pages.add(scan) }

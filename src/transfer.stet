@@ -25,7 +25,8 @@ pub fn add(archive_path: Path, sources: [Path], edit report: Report) {
     }
   }
 
-  var survey = Survey.of(archive, homes(archive, offered.map(arrival => arrival.key)), edit report)
+  var survey =
+    Survey.of(archive, shelves(archive, offered.map(arrival => arrival.key)), edit report)
   var early = List<Arrival>(), late = List<Arrival>(), names = Set<Text>()
   for arrival in take offered {
     if survey.has(arrival.name) or names.has(arrival.name) {
@@ -42,7 +43,7 @@ pub fn add(archive_path: Path, sources: [Path], edit report: Report) {
   filing.settle(edit archive, survey, keys, edit report)
   if shelve(archive, archive_path, late, edit report).size < late.size {
     // The room that was made for a scan that didn't come may have left ranges thin.
-    filing.tidy_folders(edit archive, homes(archive, keys), edit report)
+    filing.tidy_folders(edit archive, shelves(archive, keys), edit report)
   }
 }
 
@@ -95,12 +96,14 @@ pub fn remove(archive_path: Path, names: [Text], to: Path, edit report: Report) 
   var archive = filing.open(archive_path, edit report), moved = List<Path>()
   if is_rearranged(archive, archive_path, to) { fail PartOfArchive { folder: "{to}" } }
   io.make_folders(to)
-  folders = homes(archive, names.map(name => archive.key(name)))
-  for at, name in names {
-    folder = archive.path(folders[at])
-    if not archive.has_scan(folder, name) {
+  folders = shelves(archive, names.map(name => archive.key(name)))
+  for name in names {
+    folder = filed_in(archive, name) else {
       report.problem("{name} isn't filed in the archive")
-    } else if move_scan(inside(archive_path, join(folder, name)), inside(to, name), edit report) {
+      continue
+    }
+
+    if move_scan(inside(archive_path, join(folder, name)), inside(to, name), edit report) {
       moved.push(inside(to, name))
     }
   }
@@ -110,6 +113,16 @@ pub fn remove(archive_path: Path, names: [Text], to: Path, edit report: Report) 
   archive.top.sync_all(Set.of(folders).map(folder => archive.path(folder)))
   report.removed = moved.size
   filing.tidy_folders(edit archive, folders, edit report)
+}
+
+// A spread may still be where it was filed as a document of its own.
+fn filed_in(archive: Archive, name: Str) -> Text? {
+  for key in [archive.key(name), archive.early_key(name)] {
+    folder = archive.path(archive.catalog.layout.home(key))
+    if archive.has_scan(folder, name) { return folder }
+  }
+
+  none
 }
 
 // Returns true if what's put in the folder would be filed again, or be moved along with a range.
@@ -129,8 +142,8 @@ fn sync_scans(paths: [Path]) {
   }
 }
 
-fn homes(archive: Archive, keys: [Key]) -> List<Place?> {
-  keys.map(key => some(archive.catalog.layout.home(key)))
+fn shelves(archive: Archive, keys: [Key]) -> List<Place?> {
+  Set.of(keys).keys().flat_map(key => archive.shelves(key)).map(place => some(place))
 }
 
 fn gather(
