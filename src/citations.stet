@@ -1,12 +1,16 @@
 // Answers for any name that someone may cite, whether it's a present one or a former one.
 import ./archive { Archive }
 import ./documents
-import ./history { fingerprint }
+import ./early_renames { Spread }
+import ./history { Fate, fingerprint }
 import ./lookup { Answer }
 import ./sight { Sight }
 
 // What a former name has become. If its document `has_left`, `present` may now be another's.
-pub data Lead { former: Text, present: Text, is_title: Bool, has_left: Bool }
+pub data Lead { former: Text, present: Text, to: Target, has_left: Bool }
+
+// What a lead's `present` is: a scan's name, a document's title, or a spread's early title.
+pub type Target = scan | document | spread
 
 pub fn Lead.notice(self) -> Text {
   if @has_left {
@@ -18,24 +22,52 @@ pub fn Lead.notice(self) -> Text {
 
 // Returns a lead for each document that had this title or a scan of this name, and no longer does.
 // The earliest rename comes first.
-pub fn leads(archive: Archive, name: Str) -> List<Lead> {
-  renames = archive.catalog.renames
-  (title, key, print) = (archive.alphabet.key(name), archive.key(name), fingerprint(name))
-  ending = documents.ending(name, archive.catalog.page_numbers)
+pub fn leads(archive: Archive, edit sight: Sight, name: Str) -> List<Lead> {
+  (renames, page_numbers) = (archive.catalog.renames, archive.catalog.page_numbers)
+  (title, print) = (archive.alphabet.key(name), fingerprint(name))
+  today = (archive.key(name), documents.ending(name, page_numbers))
+  early = (archive.early_key(name), documents.early_ending(name, page_numbers))
+  spreads = early_renames.spreads(archive)
   var found = Set<Lead>()
   for at, fate in history.fates(renames) {
     (rename, last) = (renames[at], renames[fate.last])
+    (key, ending) = if rename.knows_spreads { today } else { early }
     if rename.from == key and rename.scans.has(print) {
-      present = "{last.title}{ending}"
-      if present != name {
-        found.add(Lead { former: name, present, is_title: false, has_left: fate.has_left })
+      (present, has_left) = if spreads.get(at) is some(spread)
+          and documents.is_spread("{spread.title}{ending}") {
+        (spread.present(archive, ending), spread.has_book_left)
+      } else {
+        ("{last.title}{ending}", fate.has_left)
       }
-    } else if rename.from == title and last.to != title {
-      found.add(Lead { former: name, present: last.title, is_title: true, has_left: fate.has_left })
+
+      if present != name {
+        found.add(Lead { former: name, present, to: :scan, has_left })
+      }
+    } else if rename.from == title {
+      (present, to, has_left) = if spreads.get(at) is some(spread)
+          and became_spread(archive, edit sight, spread, fate) {
+        (spread.present(archive, ""), Target.spread, spread.has_book_left)
+      } else {
+        (copy last.title, Target.document, fate.has_left)
+      }
+
+      if archive.alphabet.key(present) != title {
+        found.add(Lead { former: name, present, to, has_left })
+      }
     }
   }
 
   found.keys()
+}
+
+// A title alone doesn't say whether its scans had pages of their own, so the folders have to.
+fn became_spread(archive: Archive, edit sight: Sight, spread: Spread, fate: Fate) -> Bool {
+  if fate.has_left {
+    return not lookup.folders_of_spread(archive, edit sight, spread.present(archive, "")).is_empty()
+  }
+
+  fate.last == spread.last
+    and lookup.folders_of(archive, edit sight, archive.alphabet.key(spread.title)).is_empty()
 }
 
 pub data Directions { folders: Set<Text> = Set(), notices: Set<Text> = Set() }
@@ -43,9 +75,9 @@ pub data Directions { folders: Set<Text> = Set(), notices: Set<Text> = Set() }
 pub fn directions(archive: Archive, name: Str) -> Directions {
   var sight = Sight.of(archive)
   own = lookup.find(archive, edit sight, name)
-  var all = leads(archive, name), directions = Directions {}
+  var all = leads(archive, edit sight, name), directions = Directions {}
   if all.is_empty() and own is :belongs_in(_) {
-    all = leads(archive, documents.title(name, archive.catalog.page_numbers))
+    all = leads(archive, edit sight, documents.title(name, archive.catalog.page_numbers))
     if not all.is_empty() {
       directions.notices.add("{name} isn't there, and wasn't when its document was renamed")
     }
@@ -63,12 +95,13 @@ pub fn directions(archive: Archive, name: Str) -> Directions {
 
 // A title leads to its whole document, even if it's also the name of one scan.
 fn follow(archive: Archive, edit sight: Sight, lead: Lead) -> Answer {
-  if lead.is_title {
-    folders = lookup.folders_of(archive, edit sight, archive.alphabet.key(lead.present))
-    if not folders.is_empty() { return :found(folders) }
+  folders: List<Text> = match lead.to {
+    :scan => []
+    :document => lookup.folders_of(archive, edit sight, archive.alphabet.key(lead.present))
+    :spread => lookup.folders_of_spread(archive, edit sight, lead.present)
   }
 
-  lookup.find(archive, edit sight, lead.present)
+  if folders.is_empty() { lookup.find(archive, edit sight, lead.present) } else { :found(folders) }
 }
 
 fn Directions.add(edit self, name: Str, answer: Answer) {

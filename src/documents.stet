@@ -24,6 +24,11 @@ pub fn early_title(name: Str, page_numbers: PageNumbers) -> Text {
 
 fn stem_of(name: Str) -> Str { without_end_gap(without_extension(name)) }
 
+pub fn is_spread(name: Str) -> Bool {
+  whole = folded(name)
+  without_spread(stem_of(whole)) is not none
+}
+
 // Returns what precedes a final spread, such as "bls 4v–5r", or none if there's no spread.
 fn without_spread(stem: Str) -> Str? {
   dashed = try before_number(stem)
@@ -58,8 +63,17 @@ pub const spread_beginnings: List<Text> = page_words.flat_map(word => {
 // Returns what follows the title when a scan is renamed: its page, with the one space or mark
 // before that, and its extension.
 pub fn ending(name: Str, page_numbers: PageNumbers) -> Text {
+  ending_after(name, title(name, page_numbers))
+}
+
+// Returns what a rename kept before spreads were pages.
+pub fn early_ending(name: Str, page_numbers: PageNumbers) -> Text {
+  ending_after(name, early_title(name, page_numbers))
+}
+
+fn ending_after(name: Str, folded_title: Str) -> Text {
   whole = folded(name)
-  after_title = whole[title(name, page_numbers).size..]
+  after_title = whole[folded_title.size..]
   extension = whole[without_extension(whole).size..]
   (gap, page) = unicode.split_prefix_where(after_title[..after_title.size - extension.size], is_gap)
   if page.is_empty() { return as_written(name, extension) }

@@ -78,6 +78,13 @@ pub fn folders_of(archive: Archive, edit sight: Sight, key: Key) -> List<Text> {
   folders_to_search(archive, key).filter(folder => sight.has_page(archive, folder, key))
 }
 
+// Returns the folders that have a spread with this early title.
+pub fn folders_of_spread(archive: Archive, edit sight: Sight, early_title: Str) -> List<Text> {
+  early_key = archive.alphabet.key(early_title)
+  folders = folders_to_search(archive, archive.key(early_title))
+  folders.filter(folder => sight.has_spread(archive, folder, early_key))
+}
+
 fn folders_to_search(archive: Archive, key: Key) -> List<Text> {
   spec range = archive.path(archive.catalog.layout.home(key))
   claim result.has(range)

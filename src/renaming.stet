@@ -12,6 +12,7 @@ import ./mover
 import ./plan { Stage }
 import ./report { Report, notice }
 import ./scans { Retitled, Scan }
+import ./sight { Sight }
 import ./survey { Survey }
 
 const max_name_bytes = 255
@@ -54,7 +55,8 @@ pub fn rename(path: Path, name: Str, title: Str, may_merge: Bool, edit report: R
 
   var archive = filing.open(path, edit report)
   from = lookup.document(archive, name) else {
-    for lead in citations.leads(archive, name) { notice(lead.notice()) }
+    var sight = Sight.of(archive)
+    for lead in citations.leads(archive, edit sight, name) { notice(lead.notice()) }
     fail Refusal.no_document(name)
   }
 
@@ -80,7 +82,7 @@ pub fn rename(path: Path, name: Str, title: Str, may_merge: Bool, edit report: R
   check_paths_are_free(archive, stages)
 
   old_names = retitled.map(page => fingerprint(page.scan.name))
-  made = Rename { from, to, title, is_merge, scans: old_names }
+  made = Rename { from, to, title, is_merge, scans: old_names, knows_spreads: true }
   mover.rearrange(
     edit archive,
     after,

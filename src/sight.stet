@@ -3,12 +3,14 @@
 import io
 import ./alphabet { Key }
 import ./archive { Archive, is_scan }
+import ./documents { is_spread }
 
 // The names are by folder and name, and are those of the pages that the saved steps are to rename.
 pub type Sight {
   pub readonly new_names: Map<(Text, Text), Text> = Map(),
   pub readonly old_names: Map<(Text, Text), Text> = Map(),
   documents: Map<Text, Set<Key>> = Map(),  // in each folder that has been read
+  spreads: Map<Text, Set<Key>> = Map(),    // the same, for the early keys of spreads
 }
 
 pub fn Sight.of(archive: Archive) -> Sight {
@@ -51,12 +53,23 @@ pub fn Sight.has_scan(self, archive: Archive, folder: Str, name: Str) -> Bool {
 
 // Thousands of documents may once have had one title, so each folder is read only once.
 pub fn Sight.has_page(edit self, archive: Archive, folder: Str, key: Key) -> Bool {
-  if not @documents.has(folder) { @documents[folder] = @documents_in(archive, folder) }
+  if not @documents.has(folder) {
+    @documents[folder] = Set.of(@names_in(archive, folder).map(name => archive.key(name)))
+  }
+
   @documents[folder].has(key)
 }
 
-fn Sight.documents_in(self, archive: Archive, folder: Str) -> Set<Key> {
+pub fn Sight.has_spread(edit self, archive: Archive, folder: Str, early_key: Key) -> Bool {
+  if not @spreads.has(folder) {
+    names = @names_in(archive, folder).filter(name => is_spread(name))
+    @spreads[folder] = Set.of(names.map(name => archive.early_key(name)))
+  }
+
+  @spreads[folder].has(early_key)
+}
+
+fn Sight.names_in(self, archive: Archive, folder: Str) -> List<Text> {
   entries = archive.top.list(folder) catch io.Error { reason: :missing | :not_folder, .. } { [] }
-  scans = entries.filter(is_scan)
-  Set.of(scans.map(scan => archive.key(@new_names.get((folder, scan.name)) else scan.name)))
+  entries.filter(is_scan).map(scan => @new_names.get((folder, scan.name)) else scan.name)
 }

@@ -1,0 +1,47 @@
+// Follows the renames that were made before spreads were pages. Such a rename could give a document
+// a title like "Saga bls 2-3". Its scan has since become a page of Saga, and goes where that does.
+import ./alphabet { gap }
+import ./archive { Archive }
+import ./documents
+import ./history { Rename }
+
+// `title` is the last that an early rename gave the document, and `last` is that rename's position.
+// `book_title` is the book's present title, if it has been renamed since.
+pub data Spread { title: Text, last: Size, book_title: Text?, has_book_left: Bool }
+
+// Returns the renames whose documents may have become spreads, by their positions. Whether a scan
+// did depends on its ending, since "Saga bls 2-3 p1" is still a page of "Saga bls 2-3".
+pub fn spreads(archive: Archive) -> Map<Size, Spread> {
+  renames = archive.catalog.renames
+  early = renames[..renames.count(rename => not rename.knows_spreads)]
+  var found = Map<Size, Spread>()
+  if not early.any(rename => may_be_spread(archive, rename.title)) { return found }
+
+  books = history.fates(early.map(rename => into_book(archive, rename)) + renames[early.size..])
+  for at, fate in history.fates(early) {
+    (title, book) = (early[fate.last].title, books[fate.last])
+    if fate.has_left or not may_be_spread(archive, title) { continue }
+    book_title: Text? = if book.last < early.size { none } else { renames[book.last].title }
+    found[at] = Spread { title, last: fate.last, book_title, has_book_left: book.has_left }
+  }
+
+  found
+}
+
+// With bare page numbers, the second number of a spread was its page.
+fn may_be_spread(archive: Archive, title: Str) -> Bool {
+  documents.is_spread(if archive.catalog.page_numbers is :bare { "{title}-1" } else { title })
+}
+
+// Returns a merge into the book that the title names. It takes no title away, since no key is a
+// gap.
+fn into_book(archive: Archive, rename: Rename) -> Rename {
+  Rename { from: [gap], to: archive.key(rename.title), title: "", is_merge: true, scans: [] }
+}
+
+// Returns the present name of the scan that had this ending, or for "" what its title is now.
+pub fn Spread.present(self, archive: Archive, early_ending: Str) -> Text {
+  name = "{@title}{early_ending}"
+  book_title = @book_title else return name
+  "{book_title}{documents.ending(name, archive.catalog.page_numbers)}"
+}
