@@ -92,13 +92,21 @@ pub fn Archive.early_key(self, name: Str) -> Key {
 // Returns the folders in which a document's pages may be filed, of which its home is the first. A
 // spread that was filed as a document of its own stays in one of the others until that's surveyed.
 pub fn Archive.shelves(self, key: Key) -> List<Place> {
+  claim result.has(@catalog.layout.home(key))
+
   (home, level) = (@catalog.layout.home(key), @catalog.layout.levels[0])
   if level.locate_last(key) == home.index { return [home] }
   var places = Set.of([home])
   for beginning in documents.spread_beginnings {
+    invariant places.has(home)
+
     page = @alphabet.key(beginning)
     for prefix in [concat([key, page]), concat([key, [gap], page])] {
+      invariant places.has(home)
+
       for index in level.locate(prefix)..=level.locate_last(prefix) {
+        invariant places.has(home)
+
         places.add(Place { level: 0, index })
       }
     }

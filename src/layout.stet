@@ -52,8 +52,14 @@ pub fn Level.locate(self, key: [u8]) -> Size {
 
 // Returns the position of the last range that can hold a key that begins with `prefix`.
 pub fn Level.locate_last(self, prefix: [u8]) -> Size {
+  // No such key is in a later range.
+  claim every key: Key {
+    if key.starts_with(prefix) and @starts.get(result + 1) is some(next) { key < next }
+  }
+
   var last = @locate(prefix)
   while last + 1 < @starts.size and @starts[last + 1].starts_with(prefix) { last += 1 }
+  prove if last + 1 < @starts.size { prefix < @starts[last + 1] }
   last
 }
 

@@ -4,6 +4,7 @@ part lookup_rules
 import ./alphabet { Key }
 import ./archive { Archive }
 import ./labels
+import ./layout { Place }
 import ./plan { Stage, Step }
 import ./sight { Sight }
 
@@ -90,9 +91,23 @@ fn folders_to_search(archive: Archive, key: Key) -> List<Text> {
   claim result.has(range)
   claim if archive.catalog.unfinished is some(work) { covers_the_way(result, range, work.stages) }
 
-  shelves = archive.shelves(key).map(place => archive.path(place))
-  work = archive.catalog.unfinished else return with_folders_above(shelves)
-  with_folders_above(shelves.flat_map(shelf => possible_folders(shelf, work.stages)))
+  // The same goes for each other folder in which its spreads may have been filed.
+  claim every place in archive.shelves(key) { is_searched(result, archive, place) }
+
+  var folders = List<Text>()
+  shelves = archive.shelves(key)
+  for at, place in shelves {
+    invariant every done in shelves[..at] { is_searched(folders, archive, done) }
+
+    shelf = archive.path(place)
+    if archive.catalog.unfinished is some(work) {
+      folders.append(possible_folders(shelf, work.stages))
+    } else {
+      folders.push(shelf)
+    }
+  }
+
+  with_folders_above(folders)
 }
 
 // Returns a folder that's there today: the new range's if it has been made, or else the old one's.

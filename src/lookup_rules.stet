@@ -2,6 +2,13 @@
 // does, while the lookup goes backward.
 part of lookup
 
+spec fn is_searched(paths: [Text], archive: Archive, place: Place) -> Bool {
+  paths.has(archive.path(place))
+    and if archive.catalog.unfinished is some(work) {
+      covers_the_way(paths, archive.path(place), work.stages)
+    }
+}
+
 // `paths` has each path that a folder takes on its way to `folder`, and every folder from which
 // scans are sent to it. Those move before any folder does.
 spec fn covers_the_way(paths: [Text], folder: Str, stages: [Stage]) -> Bool {
