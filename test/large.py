@@ -100,6 +100,23 @@ def killed_rename():
     check_settled(b"book", others | set(pages.values()), 3)
 
 
+def parted_book():
+    """With a space for its dash, a spread is filed just where it was before spreads were pages."""
+    others = {f"{name} p1.tif".encode() for name in FIRST_NAMES}
+    spreads = [b" p%d-%d.tif" % (page, page + 1) for page in range(DOCUMENTS)]
+    create(b"parted", others | {b"Manntal" + spread.replace(b"-", b" ") for spread in spreads})
+    shelves("init", "parted", "--alphabet", ALPHABET, "--limit", "200")
+    for name, folder in folders_by_name(b"parted").items():
+        if name not in others:
+            dashed = b"-".join(name.rsplit(b" ", 1))
+            os.rename(os.path.join(folder, name), os.path.join(folder, dashed))
+
+    check_lookups(b"parted", others | {b"Manntal" + spread for spread in spreads})
+    assert len(shelves("find", "parted", "Manntal").splitlines()) >= DOCUMENTS // 200
+    shelves("rename", "parted", "Manntal", "Saga")
+    check_settled(b"parted", others | {b"Saga" + spread for spread in spreads}, 200)
+
+
 def awkward_rename():
     """The titles aren't UTF-8, and the longest new name has 255 bytes."""
     endings = [b" p1.tif", "\u3000p1.tif".encode(), "\U00010100p1.tif".encode()]
@@ -129,5 +146,6 @@ def awkward_names():
 random.seed(1703)
 many_scans()
 killed_rename()
+parted_book()
 awkward_rename()
 awkward_names()
