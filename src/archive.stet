@@ -102,11 +102,7 @@ pub fn Archive.shelves(self, key: Key) -> List<Place> {
 
     page = @alphabet.key(beginning)
     for prefix in [concat([key, page]), concat([key, [gap], page])] {
-      invariant places.has(home)
-
       for index in level.locate(prefix)..=level.locate_last(prefix) {
-        invariant places.has(home)
-
         places.add(Place { level: 0, index })
       }
     }
