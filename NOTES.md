@@ -32,7 +32,8 @@
   command sees it there, and `find` prints each folder that has pages of the book. A change that
   reads its folder sends it to its book, as it would a misfiled scan.
 - A title or a name that was renamed to a spread's, before spreads were pages, leads to that spread
-  through any later renames of its book.
+  through any later renames of its book. But if the document also had scans with pages of their own,
+  as in `Saga bls 2-3 p1`, those keep its title, and its former titles lead to them.
 - A range isn't disturbed when the range around it splits or joins. It keeps its label, its folder
   and its files, though its path changes.
 - Neighbors are thin when one is empty, or both together fill at most two thirds of the limit. So a
