@@ -80,15 +80,29 @@ fn folders_of(holdings: Holdings, book: Str) -> Set<Text> {
   Set.of(pages.map(path => "arc/{parent(path)}"))
 }
 
+// A title that a book has had. It `has_left` if a rename has given its present title to another.
+data Former { title: Text, present: Text, has_left: Bool = false }
+
+fn Former.notice(self) -> Text {
+  present = @present.replace(" ", "_")
+  if not @has_left { return "shelves: {@title} is now {present}" }
+  "shelves: {@title} became {present}, but that document has left the archive"
+}
+
 // Each scan is found where it is, and each book wherever it has pages.
-fn expect_all_found(holdings: Holdings) {
+fn expect_all_found(holdings: Holdings, formers: [Former] = []) {
   expect files().size == holdings.titles.size
   for path in files() {
     expect run_ok("find arc '{file_name(path)}'") == "arc/{parent(path)}\n"
   }
 
   for book in Set.of(holdings.titles.values()) {
-    printed = run_ok("find arc '{book}'").lines().map(line => copy line)
+    result = run_command("find arc '{book}'")
+    others = formers.filter(former => former.title == book and former.present != book)
+    expect result.exit_code == 0
+    expect Set.of(result.stderr.lines().map(line => copy line))
+      == Set.of(others.map(former => former.notice()))
+    printed = result.stdout.lines().map(line => copy line)
     expect printed.sorted() == folders_of(holdings, book).keys().sorted()
   }
 }
@@ -109,6 +123,16 @@ test "spreads that were filed as documents are found, before and after a tidy ga
 fn expect_gathered(holdings: Holdings, book: Str) {
   home = "arc/{follow_labels(read_tree(), book)}"
   expect folders_of(holdings, book).all(folder => folder == home)
+}
+
+fn remember(edit formers: List<Former>, holdings: Holdings, book: Str, title: Str) {
+  is_free = not holdings.titles.values().has(title)
+  for edit former in formers {
+    if former.present == title and is_free { former.has_left = true }
+    if former.present == book and not former.has_left { former.present = title }
+  }
+
+  if title != book { formers.push(Former { title: book, present: title }) }
 }
 
 // `endings` has what each scan keeps of its name in a rename.
@@ -136,6 +160,7 @@ test "each change finds such spreads, gathers their book, and hides no other" (s
     early = EarlyArchive.draw(edit rng, 24)
     var holdings = early.create()
     var endings = Map.of(early.scans, scan => (scan.name(), scan.kept()))
+    var formers = List<Former>()
     for turn in 0..3 {
       name = copy holdings.titles.keys()[rng.below(holdings.titles.size)]
       var book = copy holdings.titles[name]
@@ -157,12 +182,13 @@ test "each change finds such spreads, gathers their book, and hides no other" (s
         }
         else => {
           book = ["ari", "jón", "jón pálsson", "þóra"][rng.below(4)]
+          remember(edit formers, holdings, holdings.titles[name], book)
           rename_book(edit holdings, edit endings, name, book)
         }
       }
 
       expect_gathered(holdings, book)
-      expect_all_found(holdings)
+      expect_all_found(holdings, formers)
     }
   })
 }
