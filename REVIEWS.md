@@ -95,3 +95,106 @@ I saw each of these. They follow the written rules, or no rule covers them, but 
   `tidy` then reports as the second.
 - **Should `Thumbs.db` be ignored?** It counts as a scan. With one in two ranges, `tidy` and an `add`
   nearby report a second scan of that name, and exit with 1.
+
+## 2027-01-07, a second review, at f070c7c
+Four more bugs. The first loses data. The program is the same as in the review above.
+
+**Tried,** on the built program, where that review didn't look:
+- 3,000 drawn changes under `strace`, of which about 1,900 were stopped or refused. It injected full
+  and failing disks, refusals, kills, and a disk that can't rename without replacing, as on NFS. Some
+  archives were then changed by hand. Once the command and a `tidy` had been run again, no scan was
+  lost, and `find` was right for each.
+- 120 drawn sessions of `watch`, with changes by hand and other commands at once. None left work for
+  a `tidy`. It also kept up with 400,000 scans, through changes of limit and 200,000 more dropped in.
+- 18 levels of long labels, 50,000 source folders, 30,000 names in one command, 50,000 duplicates, and
+  an `add` among eight callers of `find`. None took over 16 s.
+- By hand: moves between disks, pages that are out during a rename, bare page numbers, Latin-1 and
+  decomposed names, huge limits, and odd folders for `--to`.
+- Still not tried: real power cuts, a user other than root, and a real NFS, exFAT or caseless disk.
+
+### Bugs, worst first
+Each starts with the given files in `arc`, and the same `init` as above.
+
+**1. A move between disks cuts short a scan that's being written, and deletes the original.** The
+files are `Ari.tif`, `Bára.tif`, `Gunna.tif`, `Lára.tif` and `Örn.tif`, and `$usb` is a folder on
+another disk. Here one page is scanned again while a batch is being added.
+```sh
+for i in $(seq 10 49); do head -c 20M /dev/zero > "$usb/Saga p$i.tif"; done
+shelves add arc "$usb" & sleep 0.2
+{ echo first; sleep 15; echo second; } > "$usb/Saga p49.tif"
+```
+`remove` does the same, from a fresh start, even though the file was open before it began.
+```sh
+{ echo first; sleep 2; echo second; } > "arc/A – F/Ari.tif" &
+sleep 1; shelves remove arc Ari.tif --to "$usb"
+```
+- Right: the scan is passed over, or arrives with both lines, as it does from `remove` on one disk.
+  By rule 1 no scan is ever lost, and NOTES.md says that a file that's still open for writing isn't
+  added.
+- Seen: "Added 40 scans" or "Removed 1 scan", no warning, and exit 0. The only copy has just `first`,
+  and the writer gets no error.
+- `add` also did this to a file that was open from the start, when I had `strace` refuse its
+  `F_SETLEASE`. By `stet doc io.is_open_for_writing`, Linux can't tell for another user's file or on
+  a network disk, so this may be the usual case for a scanner's inbox.
+
+**2. A former scan name follows a rename that its scan had no part in.** The files are `Ari p1.tif`,
+`Ari p2.tif`, `Saga p1.tif` and `Örn.tif`.
+```sh
+shelves rename arc Ari Þór
+shelves remove arc "Þór p1.tif" --to out
+shelves rename arc Þór Edda                # renames only p2
+shelves add arc out
+shelves find arc "Ari p1.tif"
+```
+- Right: `arc/Þ – Ö`, and "Ari p1.tif is now Þór p1.tif", since that's where the scan is and what it's
+  named. NOTES.md says "A former scan name leads to that scan".
+- Seen: `arc/A – Z`, "Ari p1.tif is now Edda p1.tif", and that this isn't there. No file ever had
+  that name.
+- With `rename arc Þór Saga --merge` as the third line, it says "Ari p1.tif is now Saga p1.tif" and
+  gives no warning. That's a different scan, which was never renamed. This is like bug 1 above, but
+  here it's the cited document that's renamed again.
+
+**3. `watch` doesn't file a replacement once the scan that it replaces has gone.** The files are
+those of bug 1, and `shelves watch arc` is running.
+```sh
+echo better > arc/Lára.tif; sleep 3        # reported as a second scan of that name, which is right
+shelves remove arc Lára.tif --to out; sleep 10
+```
+- Right: the new `Lára.tif` is filed in `G – Ö`, as a `tidy` then does. README.md says that `watch`
+  keeps doing what `tidy` does, as it happens.
+- Seen: it stays at the top, `list` doesn't count it, and `watch` says no more. In an archive of four
+  ranges I put the replacement in a distant one, and deleted the old scan by hand. After 70 s, `find`
+  still said that it wasn't there.
+
+**4. With bare page numbers, a former title leads to another document's pages.** Give `init`
+`--bare-page-numbers`. The files are `Ari.tif`, `Manntal 1801.tif`, `Þing_001.tif` and `Örn.tif`.
+```sh
+shelves rename arc Þing "Manntal 1703"
+shelves remove arc "Manntal 1703_001.tif" --to out
+shelves find arc Þing
+```
+- Right: that `Manntal 1703` isn't there. Its only page is in `out`.
+- Seen: "Þing is now Manntal 1703", and "Manntal 1703 isn't there, but other pages of its document
+  are". The page that it means is `Manntal 1801.tif`, which was never part of that document.
+
+### For the owner to decide
+I saw each of these. They follow the written rules, or no rule covers them, but they could hurt.
+- **Should a rename be undone if the disk refuses the new name?** exFAT and Windows shares don't
+  allow `?` or `:`. With `strace` refusing `Ari?.tif`, `rename arc Ari 'Ari?'` failed, and so did
+  every later `tidy`, `add`, `rename` and `list`. The message names only the old file, and no way out.
+- **Should a split keep a folder's permissions?** When a range with mode 700 split, some of its scans
+  moved to a new folder with mode 755, which anyone can read.
+- **Should a move between disks keep extended attributes?** It keeps the mode and the date, but drops
+  those without a word.
+- **Do `Ari p1.tif.md5` and `Ari p1.tif.xmp` belong with their scan?** They're a document of their own,
+  so they were filed in another folder, and renaming `Ari` left them under the old name.
+- **Is a scan's name the same however its accents are encoded?** If `Þóra p1.tif` has a separate
+  accent, as from a Mac, then `find`, `remove` and `rename` all say that the typed name isn't there.
+  `add` takes a second file that looks the same, and the document then can't be renamed.
+- **Should `add` and `remove` finish a move that a kill left half done?** Between disks, or as on NFS,
+  the scan is then in both places, and running the command again passes over it with exit 1. NOTES.md
+  only says that of a power cut.
+- **Should one range that's been replaced by a link stop the rest?** `tidy`, `list` and an `add` to
+  the next range all exit with 2, though NOTES.md says that links are reported and left alone.
+- **Should notices wait until the lock is released?** With 2,000 of them, `tidy arc 2>&1` into a pager
+  that isn't reading kept `find` waiting until the pager ended.
