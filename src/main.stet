@@ -38,7 +38,13 @@ claim never uses files except [
 ]
 
 claim before io.Folder.save(_, name, _, _, _) { name == ".shelves" }
-claim before io.remove(removed, _) { file_details.copy_new(from: removed) returned _ }
+
+// A scan's original is only deleted once it has been copied, and Linux hasn't said that it's open.
+claim before io.remove(removed, _) {
+  file_details.copy_new(from: removed) returned _
+    and (last io.is_open_for_writing(removed) returned some(false)
+      or last io.is_open_for_writing(removed) returned none)
+}
 
 claim before io.Folder.remove(folder, name, _) {
   last mover.is_spare_name(source: folder, name: name) returned true

@@ -1,7 +1,10 @@
 // Scans that are being written while they're moved. On the simulated machine, /tmp is another disk.
-import server/scenarios { CommandResult, main_host, read_file, run_command }
+import sim
+import system
+import server/scenarios { CommandResult, main_host, move_clock, read_file, run_command }
+import ./labels { file_name }
 import ./main
-import ./scenes { files, put, start_archive }
+import ./scenes { put, run_ok, start_archive }
 
 fn on_machine(scene: fn()) { scenarios.run(main.main, autostart: false, scene) }
 
@@ -28,5 +31,121 @@ test "remove to another disk passes over a scan that's being written" with scena
 
     expect read_file("arc/A – Ö/Ari.tif") == "Ari.tif first second"
     expect read_file("/tmp/out/Ari.tif") is none and read_file("/tmp/out/Bera.tif") == "Bera.tif"
+  })
+}
+
+// Returns the path and the contents of every file whose name has this in it, even a hidden one.
+fn traces_of(name: Str) -> List<(Text, Text)> {
+  paths = main_host().edit_disk(disk => disk.files.keys())
+  paths.filter(path => file_name(path).contains(name)).map(path => (path, read_file(path) else ""))
+}
+
+// Linux can't tell whether a file on NFS is open.
+fn use_network_disks() {
+  main_host().edit_disk(disk => { disk.file_system = 0x6969 })
+}
+
+table Move | folder: Str | command: Str {
+  add      | "/tmp/in"   | "add arc /tmp/in/Ari /tmp/in/Saga /tmp/in/Örn"
+  remove   | "arc/A – Ö" | "remove arc Ari Saga Örn --to /tmp/out"
+}
+
+// A writer that `stays` has the file open until the command has ended, and writes again then.
+table Writer | writes_at_once: Bool | stays: Bool {
+  brief      | true                 | false
+  slow       | true                 | true
+  waiting    | false                | true
+}
+
+// Returns whether the file was there, and the file if it's kept open.
+fn Writer.begin(self, path: Str) -> (Bool, io.File?) {
+  if read_file(path) is none { return (false, none) }
+  file = open_scan(system.any_path(path))
+  if @writes_at_once { write(file, " first") }
+  (true, if @stays { file } else { none })
+}
+
+type Outcome = whole | cut_short | had_moved
+
+// The writer opens a scan just before one of the command's file operations. Returns none if the
+// command has fewer.
+fn Move.meet(self, writer: Writer, operation: Int) -> Outcome? {
+  for path in main_host().edit_disk(disk => disk.files.keys()) {
+    if not path.ends_with(".shelves") { scenarios.remove_file(path) }
+  }
+
+  put(@folder, "Ari Saga Örn")
+  move_clock(2m)
+  path = "{@folder}/Saga"
+  (result, opened) =
+    sim.pause_at_file_operation(operation, 1m, () => run_command(@command), _ => writer.begin(path))
+
+  (was_there, still_open) = try opened
+  if still_open is some(file) { write(file, " second") }
+  for other in ["Ari", "Örn"] {
+    expect traces_of(other) is [(at, text)] and text == other and not at.starts_with(@folder)
+  }
+
+  expect traces_of("Saga").size == 1
+  (at, text) = traces_of("Saga")[0]
+  written = "Saga{if writer.writes_at_once { " first" } else { "" }}{if writer.stays { " second" } else { "" }}"
+  if at == path {
+    expect text == written and result.exit_code == 1 and result.stderr.contains("Saga")
+  } else {
+    expect result.exit_code == 0
+  }
+
+  if not was_there { :had_moved } else if text == written { :whole } else { :cut_short }
+}
+
+// Linux has no call that deletes a file only if nobody has it open. So between the last look and
+// the deletion come these few calls, whatever the scan's size, and README.md gives that limit.
+const calls_in_last_instant = 4
+
+test "a scan that's opened at any point of a move between disks stays whole, and the others move"
+    with scenarios {
+  (move, writer, is_on_network) = (each(Move.all), each(Writer.all), each(false, true))
+
+  // On a network disk, only a write shows that the file is open.
+  if is_on_network and not writer.writes_at_once { return }
+  on_machine(() => {
+    start_archive(9, "")
+    if is_on_network { use_network_disks() }
+    var outcomes = List<Outcome>()
+    while move.meet(writer, outcomes.size + 1) is some(outcome) {
+      outcomes.push(outcome)
+      if outcome is :had_moved { break }
+    }
+
+    expect outcomes.pop() == :had_moved and outcomes.size > calls_in_last_instant
+    expect outcomes[..outcomes.size - calls_in_last_instant].all(o => o is :whole)
+  })
+}
+
+test "where Linux can't tell, only a scan whose date is within a minute of now is passed over"
+    with scenarios {
+  (move, age) = (each(Move.all), each(-24h, -70s, -50s, 0s, 50s, 70s, 24h))
+  on_machine(() => {
+    start_archive(9, "")
+    use_network_disks()
+    put(move.folder, "Ari Saga Örn")
+    move_clock(age)
+    result = run_command(move.command)
+    is_recent = age.abs() < 1m
+    expect result.exit_code == (if is_recent { 1 } else { 0 })
+    expect traces_of("Saga") is [(at, "Saga")] and at.starts_with(move.folder) == is_recent
+  })
+}
+
+test "on one disk, a new scan is added at once, and an open one is removed whole" with scenarios {
+  on_machine(() => {
+    start_archive(9, "")
+    if each(true, false) { use_network_disks() }
+    put("in", "Ari")
+    _ = run_ok("add arc in")
+    file = open_scan("arc/A – Ö/Ari")
+    _ = run_ok("remove arc Ari --to out")
+    write(file, " first")
+    expect traces_of("Ari") == [("out/Ari", "Ari first")]
   })
 }
