@@ -22,6 +22,7 @@
 10. Once an interrupted command has been run again, no range is crowded.
 11. A spread belongs to the same document as a single page with the same title.
 12. A name that doesn't end in a spread has the same title as before spreads were pages.
+13. A move never loses what's written to a scan, within README.md's limit.
 
 ## Other rules
 - A page is a name that ends in a page word and a number, or in a spread. A bare number isn't a page
@@ -64,6 +65,8 @@
 - `remove` refuses to move scans to the top of the archive, or to anywhere inside a range.
 - A file that's still open for writing isn't added, or filed from the top, until it's closed. But a
   rename takes it along with the other pages of its document.
+- If a scan's original vanishes while it's being copied to another disk, the copy stays, with a
+  notice.
 - If a folder still has something in it when its range is joined away, any scans move to the top of
   the archive, for a `tidy` to file. The folder moves to `(set aside)` with whatever else it has,
   or quietly to `.set aside` if that's only hidden files.

@@ -39,11 +39,16 @@ claim never uses files except [
 
 claim before io.Folder.save(_, name, _, _, _) { name == ".shelves" }
 
-// A scan's original is only deleted once it has been copied, and Linux hasn't said that it's open.
+// A move between disks only deletes the original if it has been copied, and was then seen to be at
+// rest. It only deletes the copy if the original was seen to be in use.
 claim before io.remove(removed, _) {
-  file_details.copy_new(from: removed) returned _
-    and (last io.is_open_for_writing(removed) returned some(false)
-      or last io.is_open_for_writing(removed) returned none)
+  (file_details.copy_new(from: removed) returned _
+      and after file_details.copy_new(original, _, _) returned _ {
+        original != removed or last transfer.is_at_rest(removed) returned true
+      })
+    or any file_details.copy_new(original, made, _) returned _ {
+      made == removed and last transfer.is_at_rest(original) returned false
+    }
 }
 
 claim before io.Folder.remove(folder, name, _) {

@@ -204,19 +204,58 @@ fn move_scan(from: Path, to: Path, edit report: Report) -> Bool {
   true
 }
 
+// A writer doesn't follow a copy, so a scan that's being written has to stay where it is.
 fn move_between_disks(from: Path, to: Path, edit report: Report) -> Bool {
-  before = io.stat(from)
-  file_details.copy_new(from, to) catch e {
+  has_moved = move_if_at_rest(from, to, edit report) catch e {
     report.problem("{from} can't be copied: {e.unquoted()}")
     return false
   }
 
-  {
-    if io.stat(from) != before { fail io.error(from, :changed) }
-    io.remove(from)
-  } catch e {
-    report.problem("{from} was copied, but the original stays: {e.unquoted()}")
+  if not has_moved {
+    report.problem("{from} isn't moved, as it's still being written")
   }
 
-  true
+  has_moved
+}
+
+fn move_if_at_rest(from: Path, to: Path, edit report: Report) -> Bool {
+  before = io.stat(from) else fail io.error(from, :missing)
+  if not is_at_rest(from, before) { return false }
+  file_details.copy_new(from, to)
+
+  // Nothing slow may come between this look and the deletion. If the look fails, the copy stays,
+  // since the original may have gone.
+  {
+    if is_at_rest(from, before) {
+      io.remove(from)
+      return true
+    }
+  } catch e {
+    report.problem("{from} was copied, but the original stays: {e.unquoted()}")
+    return true
+  }
+
+  io.remove(to) catch e { report.problem("{to} is an unfinished copy: {e.unquoted()}") }
+  false
+}
+
+// Where Linux can't tell whether a file is open, its date has to be this far from now. That goes
+// for either side, since a file server has a clock of its own.
+const quiet_time = 1m
+
+// Returns true if nobody is writing the file, and it's still as it was `before`.
+fn is_at_rest(path: Path, before: io.Stat) -> Bool {
+  claim if succeeds and result {
+    (last io.is_open_for_writing(path) returned some(false)
+        or last io.is_open_for_writing(path) returned none)
+      and last io.stat(path) returned some(found)
+      and found == before
+  }
+
+  is_recent = (Clock.now() - before.modified.moment()).abs() <= quiet_time
+  is_open = io.is_open_for_writing(path) else is_recent
+
+  // This comes second, to see the work of a writer that has only just closed the file.
+  found = io.stat(path) else fail io.error(path, :missing)
+  not is_open and found == before
 }

@@ -40,9 +40,34 @@ fn traces_of(name: Str) -> List<(Text, Text)> {
   paths.filter(path => file_name(path).contains(name)).map(path => (path, read_file(path) else ""))
 }
 
-// Linux can't tell whether a file on NFS is open.
-fn use_network_disks() {
-  main_host().edit_disk(disk => { disk.file_system = 0x6969 })
+// Linux can't tell whether a file on a network disk is open.
+type NetworkDisk {}
+
+NetworkDisk is FileInfo {
+  fn has_writer_in(self, _folder: system.OpenFile, _name: [u8]) -> FileInfo.has_writer_in {
+    :unknown
+  }
+
+  forward stat,
+    stat_of,
+    id_of,
+    open_parent,
+    read_folder,
+    read_names,
+    read_link_in,
+    disk_space,
+    get_attribute,
+    read_attributes,
+    check_access,
+    real_path_of,
+    take_cause,
+    forget_causes,
+    are_new_files_private
+}
+
+fn on_disks(is_on_network: Bool, scene: fn()) {
+  if not is_on_network { return on_machine(scene) }
+  scenarios.run(() => with FileInfo = NetworkDisk {} { main.main() }, autostart: false, scene)
 }
 
 table Move | folder: Str | command: Str {
@@ -100,7 +125,7 @@ fn Move.meet(self, writer: Writer, operation: Int) -> Outcome? {
 
 // Linux has no call that deletes a file only if nobody has it open. So between the last look and
 // the deletion come these few calls, whatever the scan's size, and README.md gives that limit.
-const calls_in_last_instant = 4
+const calls_in_last_instant = 3
 
 test "a scan that's opened at any point of a move between disks stays whole, and the others move"
     with scenarios {
@@ -108,9 +133,8 @@ test "a scan that's opened at any point of a move between disks stays whole, and
 
   // On a network disk, only a write shows that the file is open.
   if is_on_network and not writer.writes_at_once { return }
-  on_machine(() => {
+  on_disks(is_on_network, () => {
     start_archive(9, "")
-    if is_on_network { use_network_disks() }
     var outcomes = List<Outcome>()
     while move.meet(writer, outcomes.size + 1) is some(outcome) {
       outcomes.push(outcome)
@@ -125,9 +149,8 @@ test "a scan that's opened at any point of a move between disks stays whole, and
 test "where Linux can't tell, only a scan whose date is within a minute of now is passed over"
     with scenarios {
   (move, age) = (each(Move.all), each(-24h, -70s, -50s, 0s, 50s, 70s, 24h))
-  on_machine(() => {
+  on_disks(is_on_network: true, () => {
     start_archive(9, "")
-    use_network_disks()
     put(move.folder, "Ari Saga Örn")
     move_clock(age)
     result = run_command(move.command)
@@ -138,9 +161,8 @@ test "where Linux can't tell, only a scan whose date is within a minute of now i
 }
 
 test "on one disk, a new scan is added at once, and an open one is removed whole" with scenarios {
-  on_machine(() => {
+  on_disks(is_on_network: each(false, true), () => {
     start_archive(9, "")
-    if each(true, false) { use_network_disks() }
     put("in", "Ari")
     _ = run_ok("add arc in")
     file = open_scan("arc/A – Ö/Ari")

@@ -35,3 +35,18 @@ exec 3>&-
 folder=$("$PROGRAM" find arc Egill)
 expect_file "$folder/Einar.tif"
 [ "$(cat "$folder/Einar p2.tif")" = whole ] || fail "the open page wasn't renamed whole"
+
+# A move to another disk passes over a scan until it has been closed.
+other=$(mktemp -d -p /dev/shm)
+trap 'rm -r "$other"' EXIT
+if [ "$(stat -c %d "$other")" != "$(stat -c %d .)" ]; then
+  exec 3> "$folder/Einar.tif"
+  echo first >&3
+  code=0
+  "$PROGRAM" remove arc Einar.tif --to "$other" || code=$?
+  [ $code = 1 ] && [ -z "$(ls -A "$other")" ] || fail "remove took a scan that was open"
+  echo second >&3
+  exec 3>&-
+  "$PROGRAM" remove arc Einar.tif --to "$other"
+  [ "$(wc -l < "$other/Einar.tif")" = 2 ] || fail "the scan was cut short"
+fi
