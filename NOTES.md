@@ -23,6 +23,7 @@
 11. A spread belongs to the same document as a single page with the same title.
 12. A name that doesn't end in a spread has the same title as before spreads were pages.
 13. A move never loses what's written to a scan, within README.md's limit.
+14. A refused rename changes nothing.
 
 ## Other rules
 - A page is a name that ends in a page word and a number, or in a spread. A bare number isn't a page
@@ -93,6 +94,9 @@
 - A new name is too long at 256 bytes. It's taken if a scan has it, or anything in its folder does.
 - The command that finishes an interrupted rename lists the scans that it renames. If that's the
   same `rename` again, it finishes the work and is then refused, since no document is OLD any more.
+- The disk refuses a name by calling it invalid, missing or badly encoded, or by denying access. If
+  it's full or failing, the rename is left for the next command to finish. If that command meets a
+  refusal, it cancels the rename with a notice, and goes on with its own work.
 - If something takes a page's new name during an interruption, the rename stops until it's moved.
 - `find` doesn't say that a title "is now" itself, if it was only respelled or its document got it
   back.

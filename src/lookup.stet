@@ -126,7 +126,7 @@ fn present_home(archive: Archive, key: Key) -> Text {
 }
 
 // Returns the paths that a folder has on its way through the stages, from the last to the first.
-fn earlier_paths(folder: Str, stages: [Stage]) -> List<Text> {
+pub fn earlier_paths(folder: Str, stages: [Stage]) -> List<Text> {
   claim result.size > 0 and result[0] == folder
   claim every trail: List<Text> {
     if is_trail(trail, folder, stages) {

@@ -2,12 +2,16 @@
 //
 // The catalog lists the steps before any is taken. A stage is crossed off only once its work is
 // durable, so the next run has just the first one to repeat.
+part taking_back
+
 import io
+import unix { FileInfo }
 import ./archive { Archive, is_hidden, is_scan }
 import ./catalog { Catalog, Rearrangement }
 import ./history { Rename }
 import ./labels { join, parent }
 import ./layout { Layout }
+import ./lookup
 import ./plan { Stage, Step }
 import ./report { Report, notice }
 
@@ -49,13 +53,14 @@ pub fn rearrange(
   var catalog = Catalog { ..archive.catalog, layout, unfinished: Rearrangement { from, stages } }
   if take rename is some(made) { catalog.renames.push(made) }
   archive.save(catalog)
-  finish(edit archive, edit report)
+  carry_out(edit archive, edit report)
 }
 
 // This comes before the steps are saved. After that, what is found at the end of a step may be the
-// work of a run that was interrupted.
+// work of a run that was interrupted. The stages after a rename wait until it can't be refused.
 fn clear_the_way(top: io.Folder, stages: [Stage], edit report: Report) {
   for stage in stages {
+    if renames_scans(stage) { return }
     for step in stage {
       match step {
         :make_folder(path) => if top.stat(path)?.kind == :folder {
@@ -85,10 +90,27 @@ fn set_aside_namesakes(top: io.Folder, folder: Str, names: [Text], edit report: 
   }
 }
 
-// Does what's left of the archive's rearrangement, if it has one.
+// Does what's left of the archive's rearrangement, if it has one. If that's a rename that the disk
+// refuses, it's taken back, and the caller can go on with its own work.
 pub fn finish(edit archive: Archive, edit report: Report) {
+  carry_out(edit archive, edit report) catch NameRefused(refused) { notice("{refused}") }
+}
+
+fn carry_out(edit archive: Archive, edit report: Report) {
   while archive.catalog.unfinished is some(unfinished) {
-    if unfinished.stages.first() is some(stage) { do_stage(archive.top, stage, edit report) }
+    if unfinished.stages.first() is some(stage) {
+      do_stage(archive.top, stage, edit report) catch io.Error(cause) {
+        if not (is_refusal(cause) and unfinished.stages.any(renames_scans)) { fail cause }
+        take_back(edit archive, unfinished, edit report)
+        carry_out(edit archive, edit report)
+        fail NameRefused { cause }
+      }
+
+      if renames_scans(stage) {
+        clear_the_way(archive.top, unfinished.stages[1..], edit report)
+      }
+    }
+
     rest: Rearrangement? = if unfinished.stages.size > 1 {
       Rearrangement { from: unfinished.from, stages: unfinished.stages[1..] }
     } else {
@@ -98,6 +120,8 @@ pub fn finish(edit archive: Archive, edit report: Report) {
     archive.save(Catalog { ..archive.catalog, unfinished: rest })
   }
 }
+
+fn renames_scans(stage: Stage) -> Bool { stage.any(step => step is :rename_scan(_, _, _, _)) }
 
 fn do_stage(top: io.Folder, stage: Stage, edit report: Report) {
   // A step that an earlier run took may not be durable, so its folders are synced too.
@@ -181,9 +205,10 @@ fn rename_scan(top: io.Folder, from: Str, to: Str, name: Str, new_name: Str, edi
   (path, new_path) = (join(from, name), join(to, new_name))
 
   // A scan that's missing has been renamed by an earlier run, or taken away by hand.
-  if top.stat(path) is none { return }
+  if find_in(top, path) is none { return }
   restore_if_missing(top, to)
-  top.rename_new(path, new_path, durable: false) catch io.Error { reason: :exists, .. } {
+  top.rename_new(path, new_path, durable: false) catch e {
+    if e.reason is not :exists { fail top.error(new_path, e.reason) }
     if not is_spare_name(top, top, path, new_path) {
       fail NameInTheWay { path: top.name_of(new_path), page: top.name_of(path) }
     }
@@ -192,6 +217,11 @@ fn rename_scan(top: io.Folder, from: Str, to: Str, name: Str, new_name: Str, edi
   }
 
   report.renamed.push((name, new_name))
+}
+
+// Some disks refuse even to look for a name that they don't allow.
+fn find_in(top: io.Folder, path: Str) -> io.Stat? {
+  top.stat(path) catch io.Error { reason: :invalid, .. } { none }
 }
 
 // A power cut can leave a move half done, with one file under both names.

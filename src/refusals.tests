@@ -1,8 +1,9 @@
 // Renames on a disk that refuses some names, as exFAT does those that have a question mark.
+import codec
 import random { Rng }
 import system { OpenFile }
 import unix { FileControl }
-import server/scenarios { read_file, read_file_bytes, run_command, write_file }
+import server/scenarios { main_host, read_file, read_file_bytes, run_command, write_file }
 import ./actions { start_lumpy }
 import ./labels { file_name, parent }
 import ./main
@@ -145,5 +146,37 @@ test "whatever fails in a refused rename, its pages are found, and the next run 
 
     expect run_command("rename arc {doomed.arguments}").exit_code == 2
     expect read_tree() == tree and read_file_bytes("arc/.shelves") == catalog
+  })
+}
+
+// An earlier build saved this after it had renamed Bera to Dóra. It had then made three folders for
+// a rename of Ari to Æ?, and renamed one page, when the disk refused the other.
+const stuck_catalog =
+  "87f7215484d8a43eb6fecbeeeb04efa206610ab8156c2d8f30ea459090440f1e210b440d11210b4544c3b3726101"
+    + "00ea01db0cf979412d430b211643c3863f0100ea020d63fba9b732f230c059826081ad17a2017cb46440412c412d"
+    + "412e6240412d582e61c3a1626364c3b065c3a966676869c3ad6a6b6c6d6e6fc3b3707172737475c3ba76777879c3"
+    + "bd7ac3bec3a6c3b602825b05b8156462c4d5d8514120e2809320c3812f4120e2809320c3814cc38620e2809320c3"
+    + "962fc386464172695f703146c3863f5f7031c4d5d8514120e2809320c3812f4120e2809320c3814cc38620e28093"
+    + "20c3962fc386464172695f703246c3863f5f703261c35382524220e2809320c3962fc39e20e2809320c3964cc386"
+    + "20e2809320c3962fc3966144c396726e63c2eff1504220e2809320c3962f4220e28093205a504220e2809320c396"
+    + "2f4120e28093205ac2eff1524220e2809320c3962fc39e20e2809320c3964b4220e2809320c3962fc39ec10b3e51"
+    + "4120e2809320c3812f4120e2809320c38162c2eff1484220e2809320c396484120e2809320c39ec10b3e484120e2"
+    + "809320c38181ad17a2017cb46340410d412c6240410d7e9bde79"
+
+test "a tidy frees an archive that an earlier build left stuck" with scenarios {
+  on_disk_that_refuses("?_p2", () => {
+    write_file("arc/.shelves", codec.from_hex(stuck_catalog) else panic("it's hex"))
+    put("arc/A – Á/A – Á", "Ari_p2")
+    put("arc/B – Ö/B – Z", "Dóra")
+    put("arc/B – Ö/Þ – Ö", "Þóra Örn")
+    put("arc/Æ – Ö/Æ", "Æ?_p1")
+    main_host().edit_disk(disk => { disk.folders["arc/Æ – Ö/Ö"] = true })
+    result = run_command("tidy arc")
+    expect result.exit_code == 0 and result.stdout == "Moved 0 scans and 0 folders.\n"
+    expect result.stderr.lines() is [line] and line.contains("Æ?_p2")
+    expect files().first_items(2) == ["A – Á/A – Á/Ari_p1", "A – Á/A – Á/Ari_p2"]
+    expect read_tree().inside("").sorted() == ["A – Á", "B – Ö"]
+    expect run_ok("find arc Ari") == "arc/A – Á/A – Á\n"
+    expect run_command("find arc Bera").stderr == "shelves: Bera is now Dóra\n"
   })
 }
