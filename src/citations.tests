@@ -159,3 +159,23 @@ test "rename refuses a former name, and gives the present one" with scenarios {
     expect result.exit_code == 2 and result.stdout == "" and result.stderr.contains("is now Þór")
   })
 }
+
+test "a former scan name doesn't follow a rename that was made while its scan was out"
+    with scenarios {
+  on_machine(() => {
+    start_two_ranges("Ari_p1.tif Ari_p2.tif Saga_p1.tif")
+    rename("Ari Þór")
+    _ = run_ok("remove arc Þór_p1.tif --to out")
+    (title, folder) = each(("Saga", "L – Ö"), ("Edda", "A – K"))
+    rename("Þór {title} --merge")
+    notice = "Ari_p1.tif is now Þór_p1.tif"
+    expect_directions(
+      "Ari_p1.tif",
+      ["L – Ö"],
+      [notice, "Þór_p1.tif isn't there, but that's where it belongs"],
+    )
+    _ = run_ok("add arc out")
+    expect_directions("Ari_p1.tif", ["L – Ö"], [notice])
+    expect_directions("Ari", [folder], ["Ari is now {title}"])
+  })
+}
