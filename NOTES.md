@@ -100,5 +100,7 @@
 - If something takes a page's new name during an interruption, the rename stops until it's moved.
 - `find` doesn't say that a title "is now" itself, if it was only respelled or its document got it
   back.
+- A former scan name only follows the renames that its scan was there for. If it was also the title,
+  and the scan and its document have parted, `find` answers for both.
 - A former scan name leads to that scan, even if another document has its old title today. Any other
   page name with a former title leads to the renamed document, unless one has that title today.

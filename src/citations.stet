@@ -2,9 +2,10 @@
 import ./archive { Archive }
 import ./documents
 import ./early_renames { Spread }
-import ./history { Fate, fingerprint }
+import ./history { Fate }
 import ./lookup { Answer }
 import ./sight { Sight }
+import ./trails { Outcome }
 
 // What a former name has become. If its document `has_left`, `present` may now be another's.
 pub data Lead { former: Text, present: Text, to: Target, has_left: Bool }
@@ -23,37 +24,26 @@ pub fn Lead.notice(self) -> Text {
 // Returns a lead for each document that had this title or a scan of this name, and no longer does.
 // The earliest rename comes first.
 pub fn leads(archive: Archive, edit sight: Sight, name: Str) -> List<Lead> {
-  (renames, page_numbers) = (archive.catalog.renames, archive.catalog.page_numbers)
-  (title, print) = (archive.alphabet.key(name), fingerprint(name))
-  today = (archive.key(name), documents.ending(name, page_numbers))
-  early = (archive.early_key(name), documents.early_ending(name, page_numbers))
-  spreads = early_renames.spreads(archive)
+  (renames, title) = (archive.catalog.renames, archive.alphabet.key(name))
+  (scans, spreads) = (trails.outcomes(archive, name), early_renames.spreads(archive))
   var found = Set<Lead>()
   for at, fate in history.fates(renames) {
-    (rename, last) = (renames[at], renames[fate.last])
-    (key, ending) = if rename.knows_spreads { today } else { early }
-    if rename.from == key and rename.scans.has(print) {
-      (present, has_left) = if spreads.get(at) is some(spread)
-          and documents.is_spread("{spread.title}{ending}") {
-        (spread.present(archive, ending), spread.has_book_left)
-      } else {
-        ("{last.title}{ending}", fate.has_left)
-      }
+    scan = scans.get(at)
+    if scan is some(outcome) and outcome.name != name {
+      found.add(Lead { former: name, present: outcome.name, to: :scan, has_left: outcome.has_left })
+    }
 
-      if present != name {
-        found.add(Lead { former: name, present, to: :scan, has_left })
-      }
-    } else if rename.from == title {
-      (present, to, has_left) = if spreads.get(at) is some(spread)
-          and became_spread(archive, edit sight, spread, fate) {
-        (spread.present(archive, ""), Target.spread, spread.has_book_left)
-      } else {
-        (copy last.title, Target.document, fate.has_left)
-      }
+    if renames[at].from != title { continue }
+    (present, to, has_left) = if spreads.get(at) is some(spread)
+        and became_spread(archive, edit sight, spread, fate) {
+      (spread.present(archive), Target.spread, spread.has_book_left)
+    } else {
+      (copy renames[fate.last].title, Target.document, fate.has_left)
+    }
 
-      if archive.alphabet.key(present) != title {
-        found.add(Lead { former: name, present, to, has_left })
-      }
+    // A title may be a scan's whole name too. One lead does for both, unless they have parted.
+    if archive.alphabet.key(present) != title and scan != Outcome { name: present, has_left } {
+      found.add(Lead { former: name, present, to, has_left })
     }
   }
 
@@ -63,7 +53,7 @@ pub fn leads(archive: Archive, edit sight: Sight, name: Str) -> List<Lead> {
 // A title alone doesn't say whether its scans had pages of their own, so the folders have to.
 fn became_spread(archive: Archive, edit sight: Sight, spread: Spread, fate: Fate) -> Bool {
   if fate.has_left {
-    return not lookup.folders_of_spread(archive, edit sight, spread.present(archive, "")).is_empty()
+    return not lookup.folders_of_spread(archive, edit sight, spread.present(archive)).is_empty()
   }
 
   fate.last == spread.last

@@ -179,3 +179,18 @@ test "a former scan name doesn't follow a rename that was made while its scan wa
     expect_directions("Ari", [folder], ["Ari is now {title}"])
   })
 }
+
+test "a title follows its document, even if it was also the name of a scan that stayed behind"
+    with scenarios {
+  on_machine(() => {
+    start_two_ranges("Ari Ari_p2")
+    rename("Ari Þór")
+    _ = run_ok("remove arc Þór --to out")
+    rename("Þór Edda")
+    expect_directions(
+      "Ari",
+      ["L – Ö", "A – K"],
+      ["Ari is now Þór", "Þór isn't there, but that's where it belongs", "Ari is now Edda"],
+    )
+  })
+}

@@ -39,9 +39,8 @@ fn into_book(archive: Archive, rename: Rename) -> Rename {
   Rename { from: [gap], to: archive.key(rename.title), title: "", is_merge: true, scans: [] }
 }
 
-// Returns the present name of the scan that had this ending, or for "" what its title is now.
-pub fn Spread.present(self, archive: Archive, early_ending: Str) -> Text {
-  name = "{@title}{early_ending}"
-  book_title = @book_title else return name
-  "{book_title}{documents.ending(name, archive.catalog.page_numbers)}"
+// Returns what its title is now.
+pub fn Spread.present(self, archive: Archive) -> Text {
+  book_title = @book_title else return @title
+  "{book_title}{documents.ending(@title, archive.catalog.page_numbers)}"
 }

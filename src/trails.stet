@@ -1,0 +1,101 @@
+// Follows a scan through the renames that it took part in. Those needn't be all of its document's,
+// since a scan may be out of the archive for a while.
+import ./alphabet { Key }
+import ./archive { Archive }
+import ./documents
+import ./history { Rename, fingerprint }
+
+// `name` is the last that the scan was given. If it `has_left`, that may now be another's.
+pub data Outcome { name: Text, has_left: Bool }
+
+// `starts` has the positions of the renames that lead to this scan. It `is_left_behind` if its
+// document has gone on to another title without it.
+data Trail { name: Text, starts: List<Size>, is_left_behind: Bool = false }
+
+type Trails { by_document: Map<Key, List<Trail>> = Map(), outcomes: Map<Size, Outcome> = Map() }
+
+// Returns what has become of each scan that had this name, by the position of the rename that took
+// the name away. All are followed at once, so as to look at each rename once.
+pub fn outcomes(archive: Archive, name: Str) -> Map<Size, Outcome> {
+  renames = archive.catalog.renames
+  (key, early_key) = (archive.key(name), archive.early_key(name))
+  var trails = Trails {}
+  for at, rename in renames {
+    if rename.knows_spreads and renames.get(at - 1)?.knows_spreads == false {
+      trails.put_spreads_in_books(archive)
+    }
+
+    var moved = trails.leave(rename)
+    if rename.from == (if rename.knows_spreads { key } else { early_key })
+        and has_renamed(rename, name) {
+      moved.push(Trail { name, starts: [at] })
+    }
+
+    trails.make_way(rename)
+    for trail in take moved {
+      trails.put(rename.to, Trail {
+        name: new_name(archive, rename, trail.name),
+        starts: take trail.starts,
+      })
+    }
+  }
+
+  for trail in trails.by_document.values().flat_map(group => group) {
+    trails.end(trail, has_left: false)
+  }
+
+  trails.outcomes
+}
+
+fn has_renamed(rename: Rename, name: Str) -> Bool { rename.scans.has(fingerprint(name)) }
+
+fn new_name(archive: Archive, rename: Rename, name: Str) -> Text {
+  page_numbers = archive.catalog.page_numbers
+  if rename.knows_spreads {
+    return "{rename.title}{documents.ending(name, page_numbers)}"
+  }
+
+  "{rename.title}{documents.early_ending(name, page_numbers)}"
+}
+
+// Takes out the trails of the scans that the rename gave new names.
+fn Trails.leave(edit self, rename: Rename) -> List<Trail> {
+  var moved = List<Trail>()
+  for trail in take (@by_document.swap_remove(rename.from) else []) {
+    if has_renamed(rename, trail.name) {
+      moved.push(trail)
+    } else {
+      is_left_behind = trail.is_left_behind or rename.to != rename.from
+      @put(rename.from, Trail { ..trail, is_left_behind })
+    }
+  }
+
+  moved
+}
+
+// A title that's taken without a merge was free, so whatever last had it has left.
+fn Trails.make_way(edit self, rename: Rename) {
+  if rename.is_merge or rename.to == rename.from { return }
+  for trail in take (@by_document.swap_remove(rename.to) else []) {
+    if trail.is_left_behind { @put(rename.to, trail) } else { @end(trail, has_left: true) }
+  }
+}
+
+// Trails that come to one name go on as one.
+fn Trails.put(edit self, key: Key, take trail: Trail) {
+  edit group = @by_document.get_or_insert(key, [])
+  edit same = group.first_where(other => other.name == trail.name) else return group.push(trail)
+  same.starts.append(trail.starts)
+  same.is_left_behind = trail.is_left_behind
+}
+
+fn Trails.end(edit self, trail: Trail, has_left: Bool) {
+  for at in trail.starts { @outcomes[at] = Outcome { name: trail.name, has_left } }
+}
+
+// Until now each spread was a document of its own.
+fn Trails.put_spreads_in_books(edit self, archive: Archive) {
+  for _, group in replace(edit @by_document, Map()) {
+    for trail in group { @put(archive.key(trail.name), trail) }
+  }
+}
