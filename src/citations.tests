@@ -194,3 +194,24 @@ test "a title follows its document, even if it was also the name of a scan that 
     )
   })
 }
+
+test "a former scan name doesn't lead to a scan that a merge put in its place" with scenarios {
+  on_machine(() => {
+    start_two_ranges("Ari_p1.tif Ari_p2.tif Lára_p1.tif")
+    rename("Ari Þór")
+    _ = run_ok("remove arc Þór_p1.tif --to out")
+    for (from, to) in [("Lára", "Þór"), ("Þór", "Saga")] {
+      rename("{from} {to} --merge")
+      expect_directions(
+        "Ari_p1.tif",
+        ["A – K"],
+        [
+          "Ari_p1.tif became Þór_p1.tif, but that scan has left the archive",
+          "Ari_p1.tif isn't there, but that's where it belongs",
+        ],
+      )
+
+      expect_directions("Lára_p1.tif", ["L – Ö"], ["Lára_p1.tif is now {to}_p1.tif"])
+    }
+  })
+}
