@@ -54,15 +54,6 @@ fn Model.rename(edit self, from: Str, to: Str) {
   new_names = Set.of(names).difference(Set.of(present.map(page => page.name())))
   if new_names.is_empty() or Set.of(names).size < names.size { return }
   is_free = not present.any(page => page.is_of(to))
-  if @pages.any(
-    page => page.is_out
-      and page.what_left is none
-      and new_names.has(page.name())
-      and (page.is_left_behind or not is_free)
-  ) {
-    return
-  }
-
   _ = run_ok("rename arc {from} {to} --merge")
   for edit page in @pages {
     if page.what_left is not none { continue }
@@ -72,6 +63,8 @@ fn Model.rename(edit self, from: Str, to: Str) {
       page = Page { ..page, title: to, is_left_behind: false }
     } else if page.is_of(to) and is_free and not page.is_left_behind {
       page.what_left = "document"
+    } else if new_names.has(page.name()) {
+      page.what_left = "scan"
     } else if page.is_of(from) and not page.is_of(to) {
       page.is_left_behind = true
     }
