@@ -24,6 +24,8 @@
 12. A name that doesn't end in a spread has the same title as before spreads were pages.
 13. A move never loses what's written to a scan, within README.md's limit.
 14. A refused rename changes nothing.
+15. A former scan name never leads to another scan, except a namesake that was added. README.md says
+    where an earlier build's records can't tell.
 
 ## Other rules
 - A page is a name that ends in a page word and a number, or in a spread. A bare number isn't a page
@@ -102,5 +104,8 @@
   back.
 - A former scan name only follows the renames that its scan was there for. If it was also the title,
   and the scan and its document have parted, `find` answers for both.
+- Once a rename has given away the name of a scan that was out, its former names say that it has
+  left, even if it's added again. An earlier build's rename to a free title counts as giving away
+  all of that title's names.
 - A former scan name leads to that scan, even if another document has its old title today. Any other
   page name with a former title leads to the renamed document, unless one has that title today.

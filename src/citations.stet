@@ -5,17 +5,17 @@ import ./early_renames { Spread }
 import ./history { Fate }
 import ./lookup { Answer }
 import ./sight { Sight }
-import ./trails { Outcome }
+import ./trails { Departure, Outcome }
 
-// What a former name has become. If its document `has_left`, `present` may now be another's.
-pub data Lead { former: Text, present: Text, to: Target, has_left: Bool }
+// What a former name has become. After a `departure`, `present` may now be another's.
+pub data Lead { former: Text, present: Text, to: Target, departure: Departure? }
 
 // What a lead's `present` is: a scan's name, a document's title, or a spread's early title.
 pub type Target = scan | document | spread
 
 pub fn Lead.notice(self) -> Text {
-  if @has_left {
-    "{@former} became {@present}, but that document has left the archive"
+  if @departure is some(what) {
+    "{@former} became {@present}, but that {what.name} has left the archive"
   } else {
     "{@former} is now {@present}"
   }
@@ -30,7 +30,12 @@ pub fn leads(archive: Archive, edit sight: Sight, name: Str) -> List<Lead> {
   for at, fate in history.fates(renames) {
     scan = scans.get(at)
     if scan is some(outcome) and outcome.name != name {
-      found.add(Lead { former: name, present: outcome.name, to: :scan, has_left: outcome.has_left })
+      found.add(Lead {
+        former: name,
+        present: outcome.name,
+        to: :scan,
+        departure: outcome.departure,
+      })
     }
 
     if renames[at].from != title { continue }
@@ -41,9 +46,11 @@ pub fn leads(archive: Archive, edit sight: Sight, name: Str) -> List<Lead> {
       (copy renames[fate.last].title, Target.document, fate.has_left)
     }
 
+    departure: Departure? = if has_left { :document } else { none }
+
     // A title may be a scan's whole name too. One lead does for both, unless they have parted.
-    if archive.alphabet.key(present) != title and scan != Outcome { name: present, has_left } {
-      found.add(Lead { former: name, present, to, has_left })
+    if archive.alphabet.key(present) != title and scan != Outcome { name: present, departure } {
+      found.add(Lead { former: name, present, to, departure })
     }
   }
 
@@ -75,7 +82,7 @@ pub fn directions(archive: Archive, name: Str) -> Directions {
 
   for lead in all {
     directions.notices.add(lead.notice())
-    if own is :found(_) or lead.has_left { continue }
+    if own is :found(_) or lead.departure is not none { continue }
     directions.add(lead.present, follow(archive, edit sight, lead))
   }
 

@@ -1,4 +1,5 @@
-import server/scenarios { CommandResult, run_command, write_file }
+import server/scenarios { CommandResult, read_file_bytes, run_command, write_file }
+import ./catalog { Catalog }
 import ./main
 import ./scenes { init_command, put, run_ok, start_archive }
 
@@ -212,6 +213,32 @@ test "a former scan name doesn't lead to a scan that a merge put in its place" w
       )
 
       expect_directions("Lára_p1.tif", ["L – Ö"], ["Lára_p1.tif is now {to}_p1.tif"])
+    }
+  })
+}
+
+// Leaves the catalog as an earlier build would have saved it.
+fn forget_new_names() {
+  saved = read_file_bytes("arc/.shelves") else panic("it's an archive")
+  var catalog = Catalog.decode(saved) else panic("the catalog is sound")
+  for edit made in catalog.renames { made.new_scans = none }
+  write_file("arc/.shelves", catalog.encode())
+}
+
+test "an earlier build's records show that a scan stayed behind, and that its title was taken"
+    with scenarios {
+  on_machine(() => {
+    start_two_ranges("Ari_p1 Ari_p2 Lára_p1")
+    rename("Ari Þór")
+    _ = run_ok("remove arc Þór_p1 --to out")
+    for (arguments, notice) in [
+      ("Þór Edda", "is now Þór_p1"),
+      ("Lára Þór", "became Þór_p1, but that scan has left the archive"),
+    ] {
+      rename(arguments)
+      forget_new_names()
+      expect run_command("find arc Ari_p1").stderr.starts_with("shelves: Ari_p1 {notice}\n")
+      expect_directions("Ari_p2", ["A – K"], ["Ari_p2 is now Edda_p2"])
     }
   })
 }

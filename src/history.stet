@@ -4,15 +4,16 @@ part history_rules
 import crc
 import ./alphabet { Key }
 
-// `title` is the new one as it was typed, and `to` is its key. The scans' old names are only kept
-// as fingerprints, so that the catalog stays small however many pages the documents have.
+// `title` is the new one as it was typed, and `to` is its key. The scans' names are only kept as
+// fingerprints, so that the catalog stays small however many pages the documents have.
 pub data Rename {
   from: Key,
   to: Key,
   title: Text,
   is_merge: Bool,
-  scans: List<u32>,
-  knows_spreads: Bool = false,  // false if it was made before spreads were pages
+  scans: List<u32>,              // their old names
+  knows_spreads: Bool = false,   // false if it was made before spreads were pages
+  new_scans: List<u32>? = none,  // their new names, which earlier builds didn't record
 }
 
 pub fn fingerprint(name: Str) -> u32 { crc.crc32(0, name) }

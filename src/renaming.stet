@@ -81,8 +81,16 @@ pub fn rename(path: Path, name: Str, title: Str, may_merge: Bool, edit report: R
   stages = plan.stages(archive.alphabet, before, after, scans, survey.unread(before), retitled)
   check_paths_are_free(archive, stages)
 
-  old_names = retitled.map(page => fingerprint(page.scan.name))
-  made = Rename { from, to, title, is_merge, scans: old_names, knows_spreads: true }
+  made = Rename {
+    from,
+    to,
+    title,
+    is_merge,
+    scans: retitled.map(page => fingerprint(page.scan.name)),
+    knows_spreads: true,
+    new_scans: retitled.map(page => fingerprint(page.new_name)),
+  }
+
   mover.rearrange(
     edit archive,
     after,

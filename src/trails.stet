@@ -5,8 +5,11 @@ import ./archive { Archive }
 import ./documents
 import ./history { Rename, fingerprint }
 
-// `name` is the last that the scan was given. If it `has_left`, that may now be another's.
-pub data Outcome { name: Text, has_left: Bool }
+// What has left the archive, and had its name or its title given to another.
+pub type Departure = scan | document
+
+// `name` is the last that the scan was given.
+pub data Outcome { name: Text, departure: Departure? }
 
 // `starts` has the positions of the renames that lead to this scan. It `is_left_behind` if its
 // document has gone on to another title without it.
@@ -40,9 +43,7 @@ pub fn outcomes(archive: Archive, name: Str) -> Map<Size, Outcome> {
     }
   }
 
-  for trail in trails.by_document.values().flat_map(group => group) {
-    trails.end(trail, has_left: false)
-  }
+  for trail in trails.by_document.values().flat_map(group => group) { trails.end(trail, none) }
 
   trails.outcomes
 }
@@ -73,12 +74,24 @@ fn Trails.leave(edit self, rename: Rename) -> List<Trail> {
   moved
 }
 
-// A title that's taken without a merge was free, so whatever last had it has left.
+// A name that a rename gives out was free, so whatever last had it has left.
 fn Trails.make_way(edit self, rename: Rename) {
-  if rename.is_merge or rename.to == rename.from { return }
   for trail in take (@by_document.swap_remove(rename.to) else []) {
-    if trail.is_left_behind { @put(rename.to, trail) } else { @end(trail, has_left: true) }
+    if displaced(rename, trail) is some(departure) {
+      @end(trail, departure)
+    } else {
+      @put(rename.to, trail)
+    }
   }
+}
+
+fn displaced(rename: Rename, trail: Trail) -> Departure? {
+  takes_title = not rename.is_merge and rename.to != rename.from
+  if takes_title and not trail.is_left_behind { return :document }
+
+  // Without a record of the new names, all that's known is that a free title had no scans.
+  takes_name = rename.new_scans.map(names => names.has(fingerprint(trail.name))) else takes_title
+  if takes_name { :scan } else { none }
 }
 
 // Trails that come to one name go on as one.
@@ -89,8 +102,8 @@ fn Trails.put(edit self, key: Key, take trail: Trail) {
   same.is_left_behind = trail.is_left_behind
 }
 
-fn Trails.end(edit self, trail: Trail, has_left: Bool) {
-  for at in trail.starts { @outcomes[at] = Outcome { name: trail.name, has_left } }
+fn Trails.end(edit self, trail: Trail, departure: Departure?) {
+  for at in trail.starts { @outcomes[at] = Outcome { name: trail.name, departure } }
 }
 
 // Until now each spread was a document of its own.
