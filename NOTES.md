@@ -65,6 +65,9 @@
   and left alone, and `add` can take the scans from such a folder.
 - Two scans can't have the same name. The second is reported, and stays where it is, unless the
   first has to move there. Then it goes to `(set aside)`.
+- Two spellings of a name that are put in one range's folder by hand both count as filed. Given a
+  third spelling, `remove` takes neither. It only minds the exact spelling in the folder for `--to`.
+- `rename` writes NEW as it was typed, so it can change how a title's accents are encoded.
 - `remove` refuses to move scans to the top of the archive, or to anywhere inside a range.
 - A file that's still open for writing isn't added, or filed from the top, until it's closed. But a
   rename takes it along with the other pages of its document.

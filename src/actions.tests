@@ -1,5 +1,6 @@
 // Drawn things to do to an archive, for the tests that run the real commands.
 import random { Rng }
+import unicode { nfc }
 import server/scenarios { main_host, read_file, remove_file, write_file }
 import ./catalog { Catalog }
 import ./labels { file_name, join, parent }
@@ -79,9 +80,11 @@ pub fn Action.prepare(self, edit holdings: Holdings) -> Text {
   "tidy arc"
 }
 
-// Does nothing if the archive has such a scan, or the folder has a range of that name.
+// Does nothing if the archive has such a scan in any spelling, or the folder has a range of that
+// name.
 fn create(edit holdings: Holdings, folder: Str, name: Name) {
-  if holdings.titles.has(name.text()) or is_folder(join(folder, name.text())) { return }
+  is_taken = holdings.titles.any((other, _) => nfc(other) == nfc(name.text()))
+  if is_taken or is_folder(join(folder, name.text())) { return }
   put(folder, name.text())
   holdings.titles[name.text()] = name.document(holdings.has_bare_pages)
 }

@@ -5,6 +5,7 @@ import ./early_renames { Spread }
 import ./history { Fate }
 import ./lookup { Answer }
 import ./sight { Sight }
+import ./spellings { are_one_name }
 import ./trails { Departure, Outcome }
 
 // What a former name has become. After a `departure`, `present` may now be another's.
@@ -29,7 +30,7 @@ pub fn leads(archive: Archive, edit sight: Sight, name: Str) -> List<Lead> {
   var found = Set<Lead>()
   for at, fate in history.fates(renames) {
     scan = scans.get(at)
-    if scan is some(outcome) and outcome.name != name {
+    if scan is some(outcome) and not are_one_name(outcome.name, name) {
       found.add(Lead {
         former: name,
         present: outcome.name,

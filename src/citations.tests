@@ -221,7 +221,7 @@ test "a former scan name doesn't lead to a scan that a merge put in its place" w
 fn forget_new_names() {
   saved = read_file_bytes("arc/.shelves") else panic("it's an archive")
   var catalog = Catalog.decode(saved) else panic("the catalog is sound")
-  for edit made in catalog.renames { made.new_scans = none }
+  for edit made in catalog.renames { (made.new_scans, made.composed_scans) = (none, []) }
   write_file("arc/.shelves", catalog.encode())
 }
 
@@ -239,6 +239,21 @@ test "an earlier build's records show that a scan stayed behind, and that its ti
       forget_new_names()
       expect run_command("find arc Ari_p1").stderr.starts_with("shelves: Ari_p1 {notice}\n")
       expect_directions("Ari_p2", ["A – K"], ["Ari_p2 is now Edda_p2"])
+    }
+  })
+}
+
+test "an earlier build's records lead on from any spelling of a name, and give the file's own"
+    with scenarios {
+  titles: List<Text> = ["Þórður_Jónsson", "Þo\u{301}rður_Jo\u{301}nsson"]
+  endings: List<Text> = ["_síða_1", "_si\u{301}ða_1"]
+  on_machine(() => {
+    ending = each(endings)
+    start_two_ranges(each(titles) + ending)
+    rename("{titles[0]} Edda")
+    forget_new_names()
+    for asked in titles.flat_map(title => endings.map(end => title + end)) {
+      expect_directions(asked, ["A – K"], ["{asked} is now Edda{ending}"])
     }
   })
 }

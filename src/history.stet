@@ -11,9 +11,10 @@ pub data Rename {
   to: Key,
   title: Text,
   is_merge: Bool,
-  scans: List<u32>,              // their old names
-  knows_spreads: Bool = false,   // false if it was made before spreads were pages
-  new_scans: List<u32>? = none,  // their new names, which earlier builds didn't record
+  scans: List<u32>,                // their old names
+  knows_spreads: Bool = false,     // false if it was made before spreads were pages
+  new_scans: List<u32>? = none,    // their new names, composed, which earlier builds didn't record
+  composed_scans: List<u32> = [],  // their old names, composed, where that's another spelling
 }
 
 pub fn fingerprint(name: Str) -> u32 { crc.crc32(0, name) }

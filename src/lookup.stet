@@ -13,8 +13,8 @@ pub type Answer =
   | only_other_pages(folders: List<Text>)
   | belongs_in(folder: Text)
 
-// Looks for a scan of this name, then for a document with this title, and then for any pages of the
-// document that such a scan would belong to.
+// Looks for a scan of this name, in this spelling and then in others, then for a document with this
+// title, and then for any pages of the document that such a scan would belong to.
 pub fn find(archive: Archive, edit sight: Sight, name: Str) -> Answer {
   claim never uses files except [files.read]
 
@@ -22,6 +22,7 @@ pub fn find(archive: Archive, edit sight: Sight, name: Str) -> Answer {
   claim if succeeds and result is :found(folders) {
     folders.size > 0 and every folder in folders {
       Sight.has_scan(_, _, folder, name) returned true
+        or Sight.has_spelling(_, _, folder, name) returned true
         or any Sight.has_page(_, _, seen_in, document) returned true {
           seen_in == folder and document == archive.alphabet.key(name)
         }
@@ -44,12 +45,25 @@ pub fn find(archive: Archive, edit sight: Sight, name: Str) -> Answer {
       }
   }
 
+  // The search doesn't give up on the scan until it has looked for the other spellings too.
+  claim if succeeds and result is not :found(_) {
+    every folder in folders_to_search(archive, archive.key(name)) {
+      Sight.has_spelling(_, _, folder, name) returned false
+    }
+  }
+
   key = archive.key(name)
   folders = folders_to_search(archive, key)
   for at, folder in folders {
     invariant every done in folders[..at] { Sight.has_scan(_, _, done, name) returned false }
 
     if sight.has_scan(archive, folder, name) { return :found([folder]) }
+  }
+
+  for at, folder in folders {
+    invariant every done in folders[..at] { Sight.has_spelling(_, _, done, name) returned false }
+
+    if sight.has_spelling(archive, folder, name) { return :found([folder]) }
   }
 
   // A document's own title may end with what looks like an extension or a page number.
@@ -66,8 +80,10 @@ pub fn find(archive: Archive, edit sight: Sight, name: Str) -> Answer {
 pub fn document(archive: Archive, name: Str) -> Key? {
   var sight = Sight.of(archive)
   key = archive.key(name)
-  if folders_to_search(archive, key).any(folder => sight.has_scan(archive, folder, name)) {
-    return key
+  for folder in folders_to_search(archive, key) {
+    if sight.has_scan(archive, folder, name) or sight.has_spelling(archive, folder, name) {
+      return key
+    }
   }
 
   title = archive.alphabet.key(name)

@@ -14,6 +14,7 @@ import ./layout { Layout }
 import ./lookup
 import ./plan { Stage, Step }
 import ./report { Report, notice }
+import ./spellings { composed }
 
 // No label has parentheses.
 const set_aside_folder = "(set aside)"
@@ -61,25 +62,30 @@ pub fn rearrange(
 fn clear_the_way(top: io.Folder, stages: [Stage], edit report: Report) {
   for stage in stages {
     if renames_scans(stage) { return }
+    var arriving = Map<Text, List<Text>>()
     for step in stage {
       match step {
         :make_folder(path) => if top.stat(path)?.kind == :folder {
           fail InTheWay { path: top.name_of(path) }
         }
-        :move_scans(_, to, names) => set_aside_namesakes(top, to, names, edit report)
+        :move_scans(_, to, names) => arriving.get_or_insert(to, []).extend(names)
         :move_folder(_, _) | :drop_folder(_) | :rename_scan(_, _, _, _) => {}
       }
     }
+
+    for folder, names in arriving { set_aside_namesakes(top, folder, names, edit report) }
   }
 }
 
-// A stray file mustn't take the place of the scan that the archive has under its name.
+// A stray file mustn't take the place of the scan that the archive has under its name, or stand
+// beside it in another spelling.
 fn set_aside_namesakes(top: io.Folder, folder: Str, names: [Text], edit report: Report) {
   claim before io.Folder.rename_new(_, name, new_name, _, _) { new_name == name }
 
   if top.stat(folder)?.kind != :folder { return }
   target = top.subfolder(folder)
-  for name in names {
+  spellings = target.list_names().group_by(name => composed(name))
+  for name in names.flat_map(name => spellings.get(composed(name)) else [name]) {
     if target.stat(name)?.kind != :file { continue }
     aside = free_place_in(top, set_aside_folder)
     top.make_folders(aside)

@@ -13,6 +13,7 @@ import ./plan { Stage }
 import ./report { Report, notice }
 import ./scans { Retitled, Scan }
 import ./sight { Sight }
+import ./spellings { are_one_name, composed }
 import ./survey { Survey }
 
 const max_name_bytes = 255
@@ -50,7 +51,9 @@ pub Refusal is Shown {
 pub fn rename(path: Path, name: Str, title: Str, may_merge: Bool, edit report: Report) {
   // Nothing is saved or renamed until the new names have passed their checks.
   claim before mover.rearrange(_, _, steps, _, _) {
-    check_names_differ returned _ and check_paths_are_free(_, steps) returned _
+    check_names_differ returned _
+      and check_spellings returned _
+      and check_paths_are_free(_, steps) returned _
   }
 
   var archive = filing.open(path, edit report)
@@ -73,6 +76,7 @@ pub fn rename(path: Path, name: Str, title: Str, may_merge: Bool, edit report: R
   is_merge = pages.any(page => page.scan.key != from)
   if is_merge and not may_merge { fail Refusal.namesake(title) }
   check_names_differ(archive, pages)
+  check_spellings(archive, pages)
 
   retitled = pages.filter(page => page.new_name != page.scan.name)
   scans =
@@ -88,7 +92,10 @@ pub fn rename(path: Path, name: Str, title: Str, may_merge: Bool, edit report: R
     is_merge,
     scans: retitled.map(page => fingerprint(page.scan.name)),
     knows_spreads: true,
-    new_scans: retitled.map(page => fingerprint(page.new_name)),
+    new_scans: retitled.map(page => fingerprint(composed(page.new_name))),
+    composed_scans: retitled
+      .filter(page => composed(page.scan.name) != page.scan.name)
+      .map(page => fingerprint(composed(page.scan.name))),
   }
 
   mover.rearrange(
@@ -144,6 +151,18 @@ fn check_names_differ(archive: Archive, pages: [Retitled]) {
     }
 
     seen[page.new_name] = page.scan
+  }
+}
+
+// Two pages may only end as spellings of one name if they were already filed as such.
+fn check_spellings(archive: Archive, pages: [Retitled]) {
+  for name, group in pages.group_by(page => composed(page.new_name)) {
+    first = group[0].scan
+    for page in group[1..] {
+      if not (page.scan.is_filed_in(first.folder) and are_one_name(page.scan.name, first.name)) {
+        fail Refusal.same_name(path_of(archive, first), path_of(archive, page.scan), name)
+      }
+    }
   }
 }
 

@@ -1,5 +1,6 @@
 // Runs drawn renames beside a model that follows each page, and never reads a title from a name.
 import random
+import unicode { nfc }
 import server/scenarios { read_file, read_file_bytes, run_command }
 import ./actions { SmallLimit, start_lumpy }
 import ./balance { balanced }
@@ -36,7 +37,8 @@ fn Model.holdings(self) -> Holdings {
 fn Model.drop_in(edit self, name: Name) {
   title = name.document(@has_bare_pages)
   ends_in_page = name.mark is :unpaged and title != name.title()
-  is_taken = @pages.any(page => page.name == name.text()) or read_tree().ids.has(name.text())
+  is_taken =
+    @pages.any(page => nfc(page.name) == nfc(name.text())) or read_tree().ids.has(name.text())
   if ends_in_page or is_taken { return }
   put("arc", name.text())
   ending = name.ending(@has_bare_pages)
@@ -57,7 +59,7 @@ fn Model.rename(edit self, asked: Str, from: Str, to: Str, typed: Str, may_merge
     page = Page { ..page, name, title: to, typed }
   }
 
-  is_refused = Set.of(pages.map(page => page.name)).size < pages.size
+  is_refused = Set.of(pages.map(page => nfc(page.name))).size < pages.size
     or (to != from and not may_merge and @pages.any(page => page.title == to))
     or (@has_bare_pages and pages.any(page => page.title == to and loses_number(page)))
 
@@ -148,9 +150,14 @@ fn Model.expect_all_lead_on(self) {
 
   for name in Set.of(@names.map(former => former.text)) {
     // A name without a page or an extension is also a title, which others may have had.
-    had = @names.filter(former => former.text == name).map(former => former.page)
+    had = @names.filter(former => nfc(former.text) == nfc(name)).map(former => former.page)
     if had.any(at => @pages[at].ending == "") { continue }
-    @expect_leads(name, @pages.first_where(page => page.name == name), had, page => page.name)
+    @expect_leads(
+      name,
+      @pages.first_where(page => nfc(page.name) == nfc(name)),
+      had,
+      page => page.name,
+    )
   }
 }
 

@@ -9,6 +9,9 @@ import ./layout { Layout, Level, Place }
 // archive.
 pub data Scan { name: Text, key: Key, folder: Place? }
 
+// Two spellings of a name that are in one folder of scans both count as filed, and stay together.
+pub fn Scan.is_filed_in(self, folder: Place?) -> Bool { @folder == folder and folder?.level == 0 }
+
 // A scan that's to have another name, which makes it a page of the document with `new_key`.
 pub data Retitled { scan: Scan, new_name: Text, new_key: Key }
 

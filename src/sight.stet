@@ -4,6 +4,7 @@ import io
 import ./alphabet { Key }
 import ./archive { Archive, is_scan }
 import ./documents { is_spread }
+import ./spellings { composed }
 
 // The names are by folder and name, and are those of the pages that the saved steps are to rename.
 pub type Sight {
@@ -11,7 +12,11 @@ pub type Sight {
   pub readonly old_names: Map<(Text, Text), Text> = Map(),
   documents: Map<Text, Set<Key>> = Map(),  // in each folder that has been read
   spreads: Map<Text, Set<Key>> = Map(),    // the same, for the early keys of spreads
+  names: Map<Text, Spellings> = Map(),     // the same, for the scans themselves
 }
+
+// The names of a folder's scans, by their composed forms.
+type Spellings = Map<Text, List<Text>>
 
 pub fn Sight.of(archive: Archive) -> Sight {
   claim if archive.catalog.unfinished is none {
@@ -51,6 +56,16 @@ pub fn Sight.has_scan(self, archive: Archive, folder: Str, name: Str) -> Bool {
   not @new_names.has((folder, name)) and archive.has_scan(folder, name)
 }
 
+// Returns the names of the folder's scans that are this one, however they're spelled.
+pub fn Sight.spellings_of(edit self, archive: Archive, folder: Str, name: Str) -> List<Text> {
+  @read(archive, folder)
+  @names[folder].get(composed(name)) else []
+}
+
+pub fn Sight.has_spelling(edit self, archive: Archive, folder: Str, name: Str) -> Bool {
+  not @spellings_of(archive, folder, name).is_empty()
+}
+
 // Thousands of documents may once have had one title, so each folder is read only once.
 pub fn Sight.has_page(edit self, archive: Archive, folder: Str, key: Key) -> Bool {
   if not @documents.has(folder) {
@@ -69,7 +84,14 @@ pub fn Sight.has_spread(edit self, archive: Archive, folder: Str, early_key: Key
   @spreads[folder].has(early_key)
 }
 
-fn Sight.names_in(self, archive: Archive, folder: Str) -> List<Text> {
+fn Sight.names_in(edit self, archive: Archive, folder: Str) -> List<Text> {
+  @read(archive, folder)
+  @names[folder].keys()
+}
+
+fn Sight.read(edit self, archive: Archive, folder: Str) {
+  if @names.has(folder) { return }
   entries = archive.top.list(folder) catch io.Error { reason: :missing | :not_folder, .. } { [] }
-  entries.filter(is_scan).map(scan => @new_names.get((folder, scan.name)) else scan.name)
+  names = entries.filter(is_scan).map(scan => @new_names.get((folder, scan.name)) else scan.name)
+  @names[folder] = Set.of(names).keys().group_by(name => composed(name))
 }

@@ -8,11 +8,12 @@ import ./labels { join }
 import ./layout { Layout, Place }
 import ./report { Report, notice }
 import ./scans { Scan, documents_of }
+import ./spellings { composed }
 
 // The home of each of the scans is among the folders that were read.
 pub type Survey {
   pub readonly scans: List<Scan> = [],
-  names: Set<Text> = Set(),
+  names: Map<Text, Place?> = Map(),  // the scans' folders, by their composed names
   folders: Set<Place?> = Set(),
   reach: Size = 0,  // how many more folders the next widening reads on each side
 
@@ -88,7 +89,7 @@ pub fn Survey.read(edit self, archive: Archive, folders: [Place?], edit report: 
 
   // Of two scans with one name, the one that's already at home is the one that counts.
   for scan in take strays {
-    if @has(scan.name) {
+    if @names.get(composed(scan.name)) is some(folder) and not scan.is_filed_in(folder) {
       path = archive.top.name_of(join(archive.path(scan.folder), scan.name))
       report.problem("{path} stays where it is, as the archive has another scan of that name")
     } else {
@@ -99,11 +100,11 @@ pub fn Survey.read(edit self, archive: Archive, folders: [Place?], edit report: 
 
 // The scan's folder and its home have to be among those that were read.
 pub fn Survey.add(edit self, take scan: Scan) {
-  @names.add(scan.name)
+  @names[composed(scan.name)] = scan.folder
   @scans.push(scan)
 }
 
-pub fn Survey.has(self, name: Str) -> Bool { @names.has(name) }
+pub fn Survey.has(self, name: Str) -> Bool { @names.has(composed(name)) }
 
 fn with_neighbors(layout: Layout, folder: Place?) -> List<Place?> {
   some(Place { level: 0, index }) = folder else return [folder]

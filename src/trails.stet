@@ -4,6 +4,7 @@ import ./alphabet { Key }
 import ./archive { Archive }
 import ./documents
 import ./history { Rename, fingerprint }
+import ./spellings { composed }
 
 // What has left the archive, and had its name or its title given to another.
 pub type Departure = scan | document
@@ -22,16 +23,17 @@ type Trails { by_document: Map<Key, List<Trail>> = Map(), outcomes: Map<Size, Ou
 pub fn outcomes(archive: Archive, name: Str) -> Map<Size, Outcome> {
   renames = archive.catalog.renames
   (key, early_key) = (archive.key(name), archive.early_key(name))
+  likely = spellings.likely(name, archive.catalog.page_numbers)
   var trails = Trails {}
   for at, rename in renames {
     if rename.knows_spreads and renames.get(at - 1)?.knows_spreads == false {
       trails.put_spreads_in_books(archive)
     }
 
-    var moved = trails.leave(rename)
+    var moved = trails.leave(archive, rename)
     if rename.from == (if rename.knows_spreads { key } else { early_key })
-        and has_renamed(rename, name) {
-      moved.push(Trail { name, starts: [at] })
+        and old_spelling(rename, likely) is some(spelling) {
+      moved.push(Trail { name: spelling, starts: [at] })
     }
 
     trails.make_way(rename)
@@ -48,7 +50,15 @@ pub fn outcomes(archive: Archive, name: Str) -> Map<Size, Outcome> {
   trails.outcomes
 }
 
-fn has_renamed(rename: Rename, name: Str) -> Bool { rename.scans.has(fingerprint(name)) }
+// Returns how the scan was spelled, if the rename had one of this name. A fingerprint can't be
+// respelled, so the likely ones are tried. Earlier builds recorded nothing else.
+fn old_spelling(rename: Rename, likely: [Text]) -> Text? {
+  for name in likely {
+    if rename.scans.has(fingerprint(name)) { return name }
+  }
+
+  if rename.composed_scans.has(fingerprint(composed(likely[0]))) { likely[0] } else { none }
+}
 
 fn new_name(archive: Archive, rename: Rename, name: Str) -> Text {
   page_numbers = archive.catalog.page_numbers
@@ -60,11 +70,12 @@ fn new_name(archive: Archive, rename: Rename, name: Str) -> Text {
 }
 
 // Takes out the trails of the scans that the rename gave new names.
-fn Trails.leave(edit self, rename: Rename) -> List<Trail> {
+fn Trails.leave(edit self, archive: Archive, rename: Rename) -> List<Trail> {
   var moved = List<Trail>()
   for trail in take (@by_document.swap_remove(rename.from) else []) {
-    if has_renamed(rename, trail.name) {
-      moved.push(trail)
+    likely = spellings.likely(trail.name, archive.catalog.page_numbers)
+    if old_spelling(rename, likely) is some(name) {
+      moved.push(Trail { name, starts: take trail.starts })
     } else {
       is_left_behind = trail.is_left_behind or rename.to != rename.from
       @put(rename.from, Trail { ..trail, is_left_behind })
@@ -90,7 +101,8 @@ fn displaced(rename: Rename, trail: Trail) -> Departure? {
   if takes_title and not trail.is_left_behind { return :document }
 
   // Without a record of the new names, all that's known is that a free title had no scans.
-  takes_name = rename.new_scans.map(names => names.has(fingerprint(trail.name))) else takes_title
+  takes_name =
+    rename.new_scans.map(names => names.has(fingerprint(composed(trail.name)))) else takes_title
   if takes_name { :scan } else { none }
 }
 

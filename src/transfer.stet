@@ -9,6 +9,8 @@ import ./labels { file_name, join, parent }
 import ./layout { Place }
 import ./report { Report }
 import ./scans { Scan }
+import ./sight { Sight }
+import ./spellings { composed }
 import ./survey { Survey }
 
 // A file that's to become a scan. It `may_move` if it could be in one of the archive's folders.
@@ -29,10 +31,10 @@ pub fn add(archive_path: Path, sources: [Path], edit report: Report) {
     Survey.of(archive, shelves(archive, offered.map(arrival => arrival.key)), edit report)
   var early = List<Arrival>(), late = List<Arrival>(), names = Set<Text>()
   for arrival in take offered {
-    if survey.has(arrival.name) or names.has(arrival.name) {
+    if survey.has(arrival.name) or names.has(composed(arrival.name)) {
       report.problem("{arrival.source} isn't added, as the archive has a scan of that name")
     } else {
-      names.add(arrival.name)
+      names.add(composed(arrival.name))
       if arrival.may_move { early.push(arrival) } else { late.push(arrival) }
     }
   }
@@ -97,14 +99,25 @@ pub fn remove(archive_path: Path, names: [Text], to: Path, edit report: Report) 
   if is_rearranged(archive, archive_path, to) { fail PartOfArchive { folder: "{to}" } }
   io.make_folders(to)
   folders = shelves(archive, names.map(name => archive.key(name)))
-  for name in names {
-    folder = filed_in(archive, name) else {
-      report.problem("{name} isn't filed in the archive")
+  var sight = Sight.of(archive), gone = Set<Text>()
+  for asked in names {
+    // A scan that's named twice mustn't take another spelling of its name along.
+    found = if gone.has(asked) { [] } else { filed_as(archive, edit sight, asked) }
+    [path] = found else {
+      report.problem(
+        if found.is_empty() {
+          "{asked} isn't filed in the archive"
+        } else {
+          "{asked} is filed in several other spellings, so give one of those"
+        }
+      )
       continue
     }
 
-    if move_scan(inside(archive_path, join(folder, name)), inside(to, name), edit report) {
+    name = file_name(path)
+    if move_scan(inside(archive_path, path), inside(to, name), edit report) {
       moved.push(inside(to, name))
+      gone.add(name)
     }
   }
 
@@ -115,14 +128,19 @@ pub fn remove(archive_path: Path, names: [Text], to: Path, edit report: Report) 
   filing.tidy_folders(edit archive, folders, edit report)
 }
 
-// A spread may still be where it was filed as a document of its own.
-fn filed_in(archive: Archive, name: Str) -> Text? {
+// Returns the path of the scan with this very name, or else those of its other spellings. A spread
+// may still be where it was filed as a document of its own.
+fn filed_as(archive: Archive, edit sight: Sight, name: Str) -> List<Text> {
+  var others = Set<Text>()
   for key in [archive.key(name), archive.early_key(name)] {
     folder = archive.path(archive.catalog.layout.home(key))
-    if archive.has_scan(folder, name) { return folder }
+    if archive.has_scan(folder, name) { return [join(folder, name)] }
+    for spelling in sight.spellings_of(archive, folder, name) {
+      if archive.has_scan(folder, spelling) { others.add(join(folder, spelling)) }
+    }
   }
 
-  none
+  others.keys()
 }
 
 // Returns true if what's put in the folder would be filed again, or be moved along with a range.
