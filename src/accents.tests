@@ -157,3 +157,47 @@ test "no split or join files a second spelling beside the first" (seed: Int) wit
     expect parent(path_holding("another")) != parent(path_holding(name))
   })
 }
+
+test "accents, removals and merges meet in one archive" with scenarios {
+  on_machine(() => {
+    for name in [
+      "Ari p1.tif",
+      "Ari p2.tif",
+      "Ari p3.tif",
+      "Lára p1.tif",
+      "Saga p3.tif",
+      "Jo\u{301}n.tif",
+      "Þo\u{301}ra p1.tif",
+    ] {
+      write_file("arc/{name}", name)
+    }
+
+    expect run_ok(init_command(10)) == "Moved 7 scans and 0 folders.\n"
+    unmoved = "Moved 0 scans and 0 folders.\n"
+    expect run_ok("rename arc Ari Þór")
+      == [1, 2, 3].map(n => "Ari p{n}.tif -> Þór p{n}.tif\n").join("")
+        + "Renamed 3 scans. {unmoved}"
+    expect run_ok("remove arc 'Þór p1.tif' 'Þór p3.tif' Jón.tif --to out")
+      == "Removed 3 scans. {unmoved}"
+    expect run_ok("rename arc Lára Þór --merge")
+      == "Lára p1.tif -> Þór p1.tif\nRenamed 1 scan. {unmoved}"
+    expect run_ok("rename arc Þór Saga --merge")
+      == "Þór p1.tif -> Saga p1.tif\nÞór p2.tif -> Saga p2.tif\nRenamed 2 scans. {unmoved}"
+    for (name, notice) in [
+      ("Ari p1.tif", "that scan has left"),
+      ("Ari p3.tif", "is now Þór p3.tif"),
+    ] {
+      result = run_command("find arc '{name}'")
+      expect result.exit_code == 0
+        and result.stdout == "arc/A – Ö\n"
+        and result.stderr.contains(notice)
+    }
+
+    write_file("box/Þóra p1.tif", "another scan")
+    expect run_command("add arc 'box/Þóra p1.tif'") == CommandResult {
+      exit_code: 1,
+      stdout: unmoved,
+      stderr: "shelves: box/Þóra p1.tif isn't added, as the archive has a scan of that name\n",
+    }
+  })
+}
