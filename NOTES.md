@@ -1,14 +1,16 @@
 # Notes
 
 ## Open questions about the spec
-- **Is one `tidy` soon enough for the books that were parted before spreads were pages?** Until
-  then, such a book is only gathered when one of its pages is added, removed or renamed. To gather
-  them all on the first `add` of anything would meet rule 3 sooner, but break rule 5.
+- **Is the last instant of a move between disks an acceptable limit on rule 13?** Linux can't delete
+  a file only if nobody has it open, so a writer can slip in after the last look. Hiding the
+  original under another name first would stop that. But `add` would then have to write beside the
+  files that it's given, and a kill could leave one hidden there.
 
 ## Rules that must always hold
 1. No scan is ever lost or overwritten, even if the power fails. Only `rename` renames one.
 2. Every possible name belongs to exactly one range on each level, in the archive's alphabet order.
-3. The pages of one document are filed in one folder, even if they alone exceed the limit.
+3. The pages of one document are filed in one folder, even if they alone exceed the limit. The
+   exception is a book that was parted before spreads were pages, until one `tidy` gathers it.
 4. No other folder is left with more scans or ranges than the limit.
 5. Adding a scan leaves alone every range that needs no splitting or joining.
 6. A lookup gives the folder that a scan is really in, even after an interrupted rearrangement or

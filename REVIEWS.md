@@ -1,4 +1,7 @@
 # Reviews
+Of the bugs below, the first review's 1 and the second's 1 and 2 have been fixed, and the other five
+are open. The owner has answered the questions: a name that the disk refuses and a name with a
+separate accent are now as README.md says, and the rest stay as they were.
 
 ## 2027-01-07, at abcf6c5
 Four bugs. None loses or overwrites a scan. Three are wrong answers from `find` for a former name,
