@@ -1,4 +1,4 @@
-import ./samples { icelandic }
+import ./helpers/samples { icelandic }
 
 fn is_ascending(alphabet: Alphabet, names: [Text]) -> Bool {
   keys = names.map(name => alphabet.key(name))

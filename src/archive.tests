@@ -1,5 +1,5 @@
 import system { FakeDisk }
-import ./samples { empty_catalog }
+import ./helpers/samples { empty_catalog }
 
 with Fs, Disk, FileInfo, FileControl = FakeDisk.new()
 

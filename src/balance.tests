@@ -1,7 +1,7 @@
 import random
 import ./labels
 import ./layout { Place, Range }
-import ./samples { Lumpy, icelandic, layout_of, level_of }
+import ./helpers/samples { Lumpy, icelandic, layout_of, level_of }
 
 // Each name is a page, so a name that's repeated is a document with several.
 fn documents_of(names: [Text]) -> List<Document> {

@@ -1,6 +1,6 @@
 import codec
 import ./plan { Step }
-import ./samples { empty_catalog, layout_of }
+import ./helpers/samples { empty_catalog, layout_of }
 
 fn sample() -> Catalog {
   stages: List<Stage> = [[Step.move_scans("A – Ö", "K – Ö", ["Lára.tif"])]]

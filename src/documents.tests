@@ -1,4 +1,4 @@
-import ./names { Name }
+import ./helpers/names { Name }
 
 test "each way of marking a page leads to the same document" {
   name = each(

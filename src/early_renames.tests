@@ -2,7 +2,7 @@
 import codec
 import server/scenarios { CommandResult, run_command, write_file }
 import ./main
-import ./scenes { files, put, run_ok }
+import ./helpers/scenes { files, put, run_ok }
 
 fn on_machine(scene: fn()) { scenarios.run(main.main, autostart: false, scene) }
 

@@ -1,16 +1,16 @@
 // What holds when a run is killed, the power or the disk fails, or two runs meet.
 import random
 import server/scenarios { check_concurrent, main_host, power_loss, run_command }
-import ./actions { Action, SmallLimit, prepare_init, start_lumpy }
 import ./catalog { Catalog }
 import ./documents { title }
-import ./early { EarlyArchive }
 import ./labels { file_name, parent }
 import ./main
-import ./names { Name }
-import ./samples { icelandic }
-import ./scenes { files, init_command, put, read_tree, run_ok, start_archive }
-import ./visitor { Holdings }
+import ./helpers/actions { Action, SmallLimit, prepare_init, start_lumpy }
+import ./helpers/early { EarlyArchive }
+import ./helpers/names { Name }
+import ./helpers/samples { icelandic }
+import ./helpers/scenes { files, init_command, put, read_tree, run_ok, start_archive }
+import ./helpers/visitor { Holdings }
 
 fn on_machine(scene: fn()) { scenarios.run(main.main, autostart: false, scene) }
 

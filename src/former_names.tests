@@ -3,8 +3,8 @@ import random
 import unicode
 import server/scenarios { read_file, run_command, write_file }
 import ./main
-import ./scenes { files, read_tree, run_ok, start_archive }
-import ./visitor { follow_labels }
+import ./helpers/scenes { files, read_tree, run_ok, start_archive }
+import ./helpers/visitor { follow_labels }
 
 // Few enough that names are often used again.
 const titles: List<Text> = ["Ari", "Lára", "Þór", "ÞÓR"]

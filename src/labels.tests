@@ -1,7 +1,7 @@
 import system
 import ./alphabet { cut_between }
 import ./layout { Level }
-import ./samples { icelandic, layout_of, level_of }
+import ./helpers/samples { icelandic, layout_of, level_of }
 
 fn labels_of(ranges: Level) -> List<Text> {
   List.filled_by(ranges.size(), index => label(icelandic(), ranges.range(index)))

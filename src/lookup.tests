@@ -2,11 +2,11 @@ import io
 import random
 import system { FakeDisk }
 import ./catalog { Catalog, Rearrangement }
-import ./changes { Change, Sketch }
 import ./layout { Layout }
-import ./samples { Lumpy, icelandic }
 import ./scans { Scan }
-import ./trees { Tree }
+import ./helpers/changes { Change, Sketch }
+import ./helpers/samples { Lumpy, icelandic }
+import ./helpers/trees { Tree }
 
 fn split_under_new_level() -> List<Stage> {
   [

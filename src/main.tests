@@ -1,7 +1,7 @@
 import server/scenarios {
   CommandResult, main_host, power_loss, read_file, remove_file, run_command, write_file,
 }
-import ./scenes { files, init_command, put, run_ok, set_mode, start_archive }
+import ./helpers/scenes { files, init_command, put, run_ok, set_mode, start_archive }
 
 fn on_machine(scene: fn()) { scenarios.run(main, autostart: false, scene) }
 

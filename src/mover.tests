@@ -1,9 +1,9 @@
 import file_details
 import system { FakeDisk }
-import ./changes { Change, Sketch }
-import ./samples { empty_catalog, icelandic, layout_of }
 import ./scans { Scan }
-import ./trees { Tree }
+import ./helpers/changes { Change, Sketch }
+import ./helpers/samples { empty_catalog, icelandic, layout_of }
+import ./helpers/trees { Tree }
 
 with Fs, Disk, FileInfo, FileControl = FakeDisk.new()
 

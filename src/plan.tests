@@ -1,7 +1,7 @@
 import random
-import ./changes { Change, Sketch }
-import ./samples { Lumpy, filed_scans, icelandic, layout_of }
-import ./trees { Tree, expect_largest_parts_stay }
+import ./helpers/changes { Change, Sketch }
+import ./helpers/samples { Lumpy, filed_scans, icelandic, layout_of }
+import ./helpers/trees { Tree, expect_largest_parts_stay }
 
 fn planned(before: Layout, after: Layout, names: Str) -> List<Stage> {
   stages(icelandic(), before, after, filed_scans(before, names), [])

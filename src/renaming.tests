@@ -1,6 +1,6 @@
 import server/scenarios { CommandResult, read_file, run_command, write_file }
 import ./main
-import ./scenes { files, init_command, put, read_tree, run_ok, start_archive }
+import ./helpers/scenes { files, init_command, put, read_tree, run_ok, start_archive }
 
 fn on_machine(scene: fn()) { scenarios.run(main.main, autostart: false, scene) }
 

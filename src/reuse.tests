@@ -1,4 +1,4 @@
-import ./samples { filed_scans, layout_of }
+import ./helpers/samples { filed_scans, layout_of }
 
 fn sources(before: Layout, after: Layout, names: Str, unread: [Size] = []) -> List<List<Size?>> {
   Reuse.choose(before, after, filed_scans(before, names), unread).sources

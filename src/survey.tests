@@ -1,8 +1,8 @@
 import system { FakeDisk }
 import ./balance { balanced }
 import ./catalog { Catalog }
-import ./changes { Change }
-import ./samples { filed_scans, layout_of }
+import ./helpers/changes { Change }
+import ./helpers/samples { filed_scans, layout_of }
 
 with Fs, Disk, FileInfo, FileControl = FakeDisk.new()
 

@@ -4,7 +4,7 @@ import system
 import server/scenarios { CommandResult, main_host, move_clock, read_file, run_command }
 import ./labels { file_name }
 import ./main
-import ./scenes { put, run_ok, start_archive }
+import ./helpers/scenes { put, run_ok, start_archive }
 
 fn on_machine(scene: fn()) { scenarios.run(main.main, autostart: false, scene) }
 

@@ -1,8 +1,8 @@
 import random
 import system { FakeDisk }
-import ./changes { Change }
 import ./listing
-import ./samples { Lumpy, filed_scans, layout_of }
+import ./helpers/changes { Change }
+import ./helpers/samples { Lumpy, filed_scans, layout_of }
 
 with Fs, Disk, FileInfo, FileControl = FakeDisk.new()
 

@@ -1,13 +1,13 @@
 // Drawn rearrangements, for the tests of what's planned and of what's found meanwhile.
 import random
-import ./archive { Archive }
-import ./balance { Limit, balanced }
-import ./catalog { Catalog }
-import ./labels
-import ./layout { Layout, Place }
-import ./plan { Stage }
+import ../archive { Archive }
+import ../balance { Limit, balanced }
+import ../catalog { Catalog }
+import ../labels
+import ../layout { Layout, Place }
+import ../plan { Stage }
+import ../scans { Scan, documents_of }
 import ./samples { Lumpy, empty_catalog, icelandic }
-import ./scans { Scan, documents_of }
 import ./trees { Tree }
 
 // `scans` are in the folders of `before`.

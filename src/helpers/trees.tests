@@ -1,9 +1,9 @@
 // A model of a disk, which refuses whatever a real one would.
-import ./labels { file_name, join, parent }
-import ./layout { Layout }
-import ./plan { Step }
+import ../labels { file_name, join, parent }
+import ../layout { Layout }
+import ../plan { Step }
+import ../scans { Scan }
 import ./samples { icelandic }
-import ./scans { Scan }
 
 // Each file and folder has an id that follows it when it's renamed, as an inode does.
 pub data Tree { ids: Map<Text, Int> = Map(), scans: Set<Int> = Set(), next_id: Int = 0 }

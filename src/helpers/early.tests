@@ -1,13 +1,13 @@
 // Archives as they were filed before spreads were pages, when each was a document of its own.
 import random { Rng }
 import server/scenarios { write_file }
-import ./balance { balanced }
-import ./catalog { Catalog }
-import ./documents { PageNumbers }
-import ./labels
-import ./layout { Layout }
+import ../balance { balanced }
+import ../catalog { Catalog }
+import ../documents { PageNumbers }
+import ../labels
+import ../layout { Layout }
+import ../scans { documents_of }
 import ./samples { empty_catalog, icelandic }
-import ./scans { documents_of }
 import ./scenes { put }
 import ./visitor { Holdings }
 

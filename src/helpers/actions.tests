@@ -2,8 +2,8 @@
 import random { Rng }
 import unicode { nfc }
 import server/scenarios { main_host, read_file, remove_file, write_file }
-import ./catalog { Catalog }
-import ./labels { file_name, join, parent }
+import ../catalog { Catalog }
+import ../labels { file_name, join, parent }
 import ./names { Name }
 import ./samples { Lumpy, empty_catalog, icelandic }
 import ./scenes { files, init_command, put, read_tree, run_ok }

@@ -1,10 +1,10 @@
 // Values that several modules' tests share.
 import random { Rng }
-import ./alphabet { Alphabet }
-import ./balance { Limit }
-import ./catalog { Catalog }
-import ./layout { Layout, Level }
-import ./scans { Scan }
+import ../alphabet { Alphabet }
+import ../balance { Limit }
+import ../catalog { Catalog }
+import ../layout { Layout, Level }
+import ../scans { Scan }
 
 pub const icelandic_letters = "aábcdðeéfghiíjklmnoópqrstuúvwxyýzþæö"
 

@@ -1,7 +1,7 @@
 // Judges an archive's folders as a visitor would: by their labels and the alphabet alone. It calls
 // none of the program's code for ordering, grouping or labeling.
 import unicode
-import ./labels { file_name, parent }
+import ../labels { file_name, parent }
 import ./samples { icelandic_letters }
 import ./trees { Tree }
 
