@@ -77,7 +77,7 @@ test "a spread has the title of a single page in its place" (
     == title("{start} p1.jpg", page_numbers)
 }
 
-// Reads a name without an extension from its start, as the ticket words it. Each piece is a word, a
+// Reads a name without an extension from its start, as README.md words it. Each piece is a word, a
 // number or one mark.
 fn plain_title(pieces: [Text], page_numbers: PageNumbers) -> Text {
   shape = pieces

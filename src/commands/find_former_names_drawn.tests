@@ -2,9 +2,9 @@
 import random
 import unicode
 import server/scenarios { read_file, run_command, write_file }
-import ./main
-import ./helpers/scenes { files, read_tree, run_ok, start_archive }
-import ./helpers/visitor { follow_labels }
+import ../main
+import ../helpers/scenes { files, read_tree, run_ok, start_archive }
+import ../helpers/visitor { follow_labels }
 
 // Few enough that names are often used again.
 const titles: List<Text> = ["Ari", "Lára", "Þór", "ÞÓR"]

@@ -1,8 +1,9 @@
-// The catalogs here were saved by the last build that didn't know spreads.
+// Where names lead that were changed before spreads were pages. The catalogs here were saved by the
+// last build from that time.
 import codec
 import server/scenarios { CommandResult, run_command, write_file }
-import ./main
-import ./helpers/scenes { files, put, run_ok }
+import ../main
+import ../helpers/scenes { files, put, run_ok }
 
 fn on_machine(scene: fn()) { scenarios.run(main.main, autostart: false, scene) }
 
@@ -81,7 +82,7 @@ test "names that were renamed one spread at a time follow the book from then on"
   })
 }
 
-test "so do they with bare page numbers, where a spread's title had its first number"
+test "renamed spreads follow their book with bare page numbers, where a title had the first number"
     with scenarios {
   on_machine(() => {
     start(bare_catalog, "Dómur-5.tif Kver_p1 Laus.tif", "Saga_p1 Saga_p2-3.tif")

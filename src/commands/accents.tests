@@ -2,10 +2,10 @@
 import random { Rng }
 import unicode
 import server/scenarios { CommandResult, read_file, run_command, write_file }
-import ./labels { file_name, parent }
-import ./main
-import ./helpers/actions { start_lumpy }
-import ./helpers/scenes { files, init_command, put, run_ok, start_archive }
+import ../labels { file_name, parent }
+import ../main
+import ../helpers/actions { start_lumpy }
+import ../helpers/scenes { files, init_command, put, run_ok, start_archive }
 
 fn on_machine(scene: fn()) { scenarios.run(main.main, autostart: false, scene) }
 

@@ -1,10 +1,11 @@
 // Scans that are being written while they're moved. On the simulated machine, /tmp is another disk.
+import io
 import sim
 import system
 import server/scenarios { CommandResult, main_host, move_clock, read_file, run_command }
-import ./labels { file_name }
-import ./main
-import ./helpers/scenes { put, run_ok, start_archive }
+import ../labels { file_name }
+import ../main
+import ../helpers/scenes { put, run_ok, start_archive }
 
 fn on_machine(scene: fn()) { scenarios.run(main.main, autostart: false, scene) }
 

@@ -1,6 +1,7 @@
+// Examples of what a rename does to the folders, and of what the program itself refuses.
 import server/scenarios { CommandResult, read_file, run_command, write_file }
-import ./main
-import ./helpers/scenes { files, init_command, put, read_tree, run_ok, start_archive }
+import ../main
+import ../helpers/scenes { files, init_command, put, read_tree, run_ok, start_archive }
 
 fn on_machine(scene: fn()) { scenarios.run(main.main, autostart: false, scene) }
 

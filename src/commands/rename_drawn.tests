@@ -2,17 +2,17 @@
 import random
 import unicode { nfc }
 import server/scenarios { read_file, read_file_bytes, run_command }
-import ./balance { balanced }
-import ./catalog { Catalog }
-import ./layout { Layout }
-import ./main
-import ./scans { documents_of }
-import ./helpers/actions { SmallLimit, start_lumpy }
-import ./helpers/names { Name, Spelling }
-import ./helpers/samples { icelandic }
-import ./helpers/scenes { init_command, put, read_tree, run_ok }
-import ./helpers/trees { Tree, expect_largest_parts_stay }
-import ./helpers/visitor { Holdings, follow_labels }
+import ../balance { balanced }
+import ../catalog { Catalog }
+import ../layout { Layout }
+import ../main
+import ../scans { documents_of }
+import ../helpers/actions { SmallLimit, start_lumpy }
+import ../helpers/names { Name, Spelling }
+import ../helpers/samples { icelandic }
+import ../helpers/scenes { init_command, put, read_tree, run_ok }
+import ../helpers/trees { Tree, expect_largest_parts_stay }
+import ../helpers/visitor { Holdings, follow_labels }
 
 // `title` is in plain form, and `typed` is how the page's last rename spelled it.
 data Page { name: Text, title: Text, ending: Text, contents: Text, typed: Text = "" }

@@ -1,9 +1,11 @@
+// Examples of init, add, remove, tidy and list, and of find with present names.
 import server/scenarios {
   CommandResult, main_host, power_loss, read_file, remove_file, run_command, write_file,
 }
-import ./helpers/scenes { files, init_command, put, run_ok, set_mode, start_archive }
+import ../main
+import ../helpers/scenes { files, init_command, put, run_ok, set_mode, start_archive }
 
-fn on_machine(scene: fn()) { scenarios.run(main, autostart: false, scene) }
+fn on_machine(scene: fn()) { scenarios.run(main.main, autostart: false, scene) }
 
 test "init files the scans that are in the folder" with scenarios {
   on_machine(() => {

@@ -2,13 +2,13 @@
 import random
 import system
 import server/scenarios { main_host, read_file, run_command }
-import ./labels { file_name, join, parent }
-import ./main
-import ./helpers/actions { Action, SmallLimit, prepare_init, start_lumpy }
-import ./helpers/names { Name, Spelling }
-import ./helpers/scenes { files, init_command, put, read_tree, run_ok, set_mode }
-import ./helpers/trees { expect_largest_parts_stay }
-import ./helpers/visitor { Holdings, follow_labels }
+import ../labels { file_name, join, parent }
+import ../main
+import ../helpers/actions { Action, SmallLimit, prepare_init, start_lumpy }
+import ../helpers/names { Name, Spelling }
+import ../helpers/scenes { files, init_command, put, read_tree, run_ok, set_mode }
+import ../helpers/trees { expect_largest_parts_stay }
+import ../helpers/visitor { Holdings, follow_labels }
 
 fn expect_in_order(holdings: Holdings) {
   holdings.expect_shelved(read_tree())

@@ -4,10 +4,10 @@ import random { Rng }
 import system { OpenFile }
 import unix { FileControl }
 import server/scenarios { main_host, read_file, read_file_bytes, run_command, write_file }
-import ./labels { file_name, parent }
-import ./main
-import ./helpers/actions { start_lumpy }
-import ./helpers/scenes { files, put, read_tree, run_ok, start_archive }
+import ../labels { file_name, parent }
+import ../main
+import ../helpers/actions { start_lumpy }
+import ../helpers/scenes { files, put, read_tree, run_ok, start_archive }
 
 // No file can be given a name that has `refused` in it.
 type FussyDisk { refused: Text }

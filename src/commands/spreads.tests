@@ -1,11 +1,11 @@
 // The real commands on books that were scanned two pages at a time.
 import random
 import server/scenarios { CommandResult, read_file, remove_file, run_command, write_file }
-import ./labels { file_name, parent }
-import ./main
-import ./helpers/early { EarlyArchive, EarlyScan }
-import ./helpers/scenes { files, init_command, put, read_tree, run_ok }
-import ./helpers/visitor { Holdings, follow_labels }
+import ../labels { file_name, parent }
+import ../main
+import ../helpers/early { EarlyArchive, EarlyScan }
+import ../helpers/scenes { files, init_command, put, read_tree, run_ok }
+import ../helpers/visitor { Holdings, follow_labels }
 
 fn on_machine(scene: fn()) { scenarios.run(main.main, autostart: false, scene) }
 

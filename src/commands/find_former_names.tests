@@ -1,7 +1,8 @@
+// Examples of where a former title or scan name leads.
 import server/scenarios { CommandResult, read_file_bytes, run_command, write_file }
-import ./catalog { Catalog }
-import ./main
-import ./helpers/scenes { init_command, put, run_ok, start_archive }
+import ../catalog { Catalog }
+import ../main
+import ../helpers/scenes { init_command, put, run_ok, start_archive }
 
 fn on_machine(scene: fn()) { scenarios.run(main.main, autostart: false, scene) }
 

@@ -1,16 +1,16 @@
 // What holds when a run is killed, the power or the disk fails, or two runs meet.
 import random
 import server/scenarios { check_concurrent, main_host, power_loss, run_command }
-import ./catalog { Catalog }
-import ./documents { title }
-import ./labels { file_name, parent }
-import ./main
-import ./helpers/actions { Action, SmallLimit, prepare_init, start_lumpy }
-import ./helpers/early { EarlyArchive }
-import ./helpers/names { Name }
-import ./helpers/samples { icelandic }
-import ./helpers/scenes { files, init_command, put, read_tree, run_ok, start_archive }
-import ./helpers/visitor { Holdings }
+import ../catalog { Catalog }
+import ../documents { title }
+import ../labels { file_name, parent }
+import ../main
+import ../helpers/actions { Action, SmallLimit, prepare_init, start_lumpy }
+import ../helpers/early { EarlyArchive }
+import ../helpers/names { Name }
+import ../helpers/samples { icelandic }
+import ../helpers/scenes { files, init_command, put, read_tree, run_ok, start_archive }
+import ../helpers/visitor { Holdings }
 
 fn on_machine(scene: fn()) { scenarios.run(main.main, autostart: false, scene) }
 
@@ -295,8 +295,10 @@ test "a rename is all or nothing, and its pages are found by either name, whatev
   })
 }
 
-test "so is a rename or a merge in an archive with several levels" (seed: Int, is_merge: Bool)
-    with scenarios {
+test "a rename or a merge is all or nothing in an archive with several levels" (
+  seed: Int,
+  is_merge: Bool,
+) with scenarios {
   on_machine(() => {
     var rng = random.new(seed)
     titles = start_lumpy(edit rng, 2 + rng.below(2), 2).titles.keys()
@@ -322,7 +324,8 @@ test "so is a rename or a merge in an archive with several levels" (seed: Int, i
   })
 }
 
-test "so is the rename of a book whose spreads were filed as documents" (seed: Int) with scenarios {
+test "a rename is all or nothing for a book whose spreads were filed as documents" (seed: Int)
+    with scenarios {
   on_machine(() => {
     var rng = random.new(seed)
     early = EarlyArchive.draw(edit rng, 10)
