@@ -2,12 +2,11 @@
 import random { Rng }
 import unicode
 import server/scenarios { CommandResult, read_file, run_command, write_file }
-import ../labels { file_name, parent }
-import ../main
+import ../labels { parent }
 import ../helpers/actions { start_lumpy }
-import ../helpers/scenes { files, init_command, put, run_ok, start_archive }
-
-fn on_machine(scene: fn()) { scenarios.run(main.main, autostart: false, scene) }
+import ../helpers/scenes {
+  files, init_command, on_machine, put, run_ok, scans_holding, start_archive,
+}
 
 const whole = "Þóra_p1.tif"
 const separate = "Þo\u{301}ra_p1.tif"
@@ -43,15 +42,15 @@ fn draw_name(edit rng: Rng, title: Str) -> Text {
   title + ["_p1.tif", "_síða_2-3.tif", ".tif"][rng.below(3)]
 }
 
-// Returns the path of the one file that holds this text.
-fn path_holding(text: Str) -> Text {
-  paths = files().filter(path => read_file("arc/{path}") == text)
+// Expects the archive to have exactly one scan that holds this text, and returns its path.
+fn only_scan(text: Str) -> Text {
+  paths = scans_holding(text)
   expect paths.size == 1
-  "arc/{paths[0]}"
+  paths[0]
 }
 
 fn expect_found(asked: Str, text: Str) {
-  expect run_ok("find arc {asked}") == "{parent(path_holding(text))}\n"
+  expect run_ok("find arc {asked}") == "{parent(only_scan(text))}\n"
 }
 
 test "every command takes any spelling of a name for the scan that has it" (seed: Int)
@@ -68,12 +67,12 @@ test "every command takes any spelling of a name for the scan that has it" (seed
     _ = run_ok("tidy arc")
 
     // A newcomer is a second scan, however it comes.
-    (path, second) = (path_holding(stored), spell(edit rng, name))
+    (path, second) = (only_scan(stored), spell(edit rng, name))
     write_file("in/{second}", "another")
     write_file("arc/{second}", "another")
     for command in ["add arc in", "tidy arc", "rename arc {second} Edda"] {
-      expect run_command(command).exit_code != 0 and path_holding(stored) == path
-      expect path_holding("another") == "arc/{second}"
+      expect run_command(command).exit_code != 0 and only_scan(stored) == path
+      expect only_scan("another") == "arc/{second}"
     }
 
     scenarios.remove_file("arc/{second}")
@@ -90,7 +89,7 @@ test "every command takes any spelling of a name for the scan that has it" (seed
       for former in formers {
         asked = spell(edit rng, former)
         result = run_command("find arc {asked}")
-        expect result.stdout == "{parent(path_holding(stored))}\n"
+        expect result.stdout == "{parent(only_scan(stored))}\n"
         expect unicode.nfc(result.stderr) == "shelves: {former} is now {present}\n"
       }
 
@@ -122,7 +121,7 @@ test "two spellings that are both filed stay, and the exact one picks between th
       _ = run_ok(command)
     }
 
-    expect parent(path_holding(whole)) == parent(path_holding(separate))
+    expect parent(only_scan(whole)) == parent(only_scan(separate))
 
     // Naming it twice doesn't take the other.
     expect run_command("remove arc {picked} {picked} --to out").stdout
@@ -148,13 +147,12 @@ test "no split or join files a second spelling beside the first" (seed: Int) wit
     name = "{titles[rng.below(titles.size)]}ó"
     put("arc", name)
     _ = run_ok("tidy arc")
-    folders = files()
-      .map(path => "arc/{parent(path)}")
-      .filter(folder => folder != parent(path_holding(name)))
+    folders =
+      files().map(path => "arc/{parent(path)}").filter(folder => folder != parent(only_scan(name)))
     write_file("{folders[rng.below(folders.size)]}/{name.replace("ó", "o\u{301}")}", "another")
     expect run_command(init_command([2, 9, 100][rng.below(3)])).exit_code == 1
     expect_found(name, name)
-    expect parent(path_holding("another")) != parent(path_holding(name))
+    expect parent(only_scan("another")) != parent(only_scan(name))
   })
 }
 

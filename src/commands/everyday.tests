@@ -1,11 +1,8 @@
 // Examples of init, add, remove, tidy and list, and of find with present names.
 import server/scenarios {
-  CommandResult, main_host, power_loss, read_file, remove_file, run_command, write_file,
+  CommandResult, power_loss, read_file, remove_file, run_command, write_file,
 }
-import ../main
-import ../helpers/scenes { files, init_command, put, run_ok, set_mode, start_archive }
-
-fn on_machine(scene: fn()) { scenarios.run(main.main, autostart: false, scene) }
+import ../helpers/scenes { files, init_command, on_machine, put, run_ok, set_mode, start_archive }
 
 test "init files the scans that are in the folder" with scenarios {
   on_machine(() => {

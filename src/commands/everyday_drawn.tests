@@ -3,10 +3,9 @@ import random
 import system
 import server/scenarios { main_host, read_file, run_command }
 import ../labels { file_name, join, parent }
-import ../main
 import ../helpers/actions { Action, SmallLimit, prepare_init, start_lumpy }
 import ../helpers/names { Name, Spelling }
-import ../helpers/scenes { files, init_command, put, read_tree, run_ok, set_mode }
+import ../helpers/scenes { files, init_command, on_machine, put, read_tree, run_ok, set_mode }
 import ../helpers/trees { expect_largest_parts_stay }
 import ../helpers/visitor { Holdings, follow_labels }
 
@@ -58,7 +57,7 @@ test "the folders are right after every command" (
   actions: List<Action>,
   spelling: Spelling,
 ) with scenarios {
-  scenarios.run(main.main, autostart: false, () => {
+  on_machine(() => {
     var holdings = Holdings { limit, has_bare_pages }
     _ = run_ok(prepare_init(edit holdings, first.first_items(20)))
     expect_in_order(holdings)
@@ -75,7 +74,7 @@ test "the folders are right after every command" (
 // Drawn names seldom put a full folder beside a nearly empty one, where an add leads to a join.
 test "an add moves only what it has to, in an archive of uneven folders" (seed: Int)
     with scenarios {
-  scenarios.run(main.main, autostart: false, () => {
+  on_machine(() => {
     var rng = random.new(seed)
     var holdings = start_lumpy(edit rng, 5 + rng.below(2), 2)
     for number in 0..4 {
@@ -97,7 +96,7 @@ fn expect_all_in_sight() {
 // Unlike a tidy, an add or a remove reads only some of the folders.
 test "no add or remove hides a scan that's waiting in a folder above its range" (seed: Int)
     with scenarios {
-  scenarios.run(main.main, autostart: false, () => {
+  on_machine(() => {
     var rng = random.new(seed)
     var holdings = start_lumpy(edit rng, 2 + rng.below(2), 2)
     filed = files()
@@ -129,7 +128,7 @@ test "no add or remove hides a scan that's waiting in a folder above its range" 
 
 test "add files the scans of a box, wherever in the archive it was left" (seed: Int)
     with scenarios {
-  scenarios.run(main.main, autostart: false, () => {
+  on_machine(() => {
     var rng = random.new(seed)
     var holdings = start_lumpy(edit rng, 2 + rng.below(2), 2)
     (filed, folders) = (files(), [""] + read_tree().folder_paths())
@@ -151,7 +150,7 @@ test "add files the scans of a box, wherever in the archive it was left" (seed: 
 
 test "the folders are right after an add, whichever of its scans couldn't be moved" (seed: Int)
     with scenarios {
-  scenarios.run(main.main, autostart: false, () => {
+  on_machine(() => {
     var rng = random.new(seed)
     var holdings = start_lumpy(edit rng, 2 + rng.below(3), 2)
     filed = holdings.titles.keys()
@@ -170,7 +169,7 @@ test "the folders are right after an add, whichever of its scans couldn't be mov
 
 test "no command needs to read a scan" (limit: SmallLimit, first: List<Name>, actions: List<Action>)
     with scenarios {
-  scenarios.run(main.main, autostart: false, () => {
+  on_machine(() => {
     var holdings = Holdings { limit, has_bare_pages: false }
     _ = run_ok(prepare_init(edit holdings, first.first_items(8)))
     for action in actions.first_items(4) {
@@ -186,7 +185,7 @@ test "no command needs to read a scan" (limit: SmallLimit, first: List<Name>, ac
 }
 
 test "a scan that's said to be removed stays where it was sent" (seed: Int) with scenarios {
-  scenarios.run(main.main, autostart: false, () => {
+  on_machine(() => {
     var rng = random.new(seed)
     _ = start_lumpy(edit rng, 2, 2)
     (filed, folders) = (files(), read_tree().folder_paths())

@@ -1,18 +1,17 @@
 // What holds when a run is killed, the power or the disk fails, or two runs meet.
 import random
 import server/scenarios { check_concurrent, main_host, power_loss, run_command }
-import ../catalog { Catalog }
 import ../documents { title }
 import ../labels { file_name, parent }
-import ../main
 import ../helpers/actions { Action, SmallLimit, prepare_init, start_lumpy }
 import ../helpers/early { EarlyArchive }
 import ../helpers/names { Name }
 import ../helpers/samples { icelandic }
-import ../helpers/scenes { files, init_command, put, read_tree, run_ok, start_archive }
+import ../helpers/scenes {
+  catalog_bytes, files, init_command, on_machine, paths_holding, put, read_catalog, read_tree,
+  run_ok, start_archive,
+}
 import ../helpers/visitor { Holdings }
-
-fn on_machine(scene: fn()) { scenarios.run(main.main, autostart: false, scene) }
 
 table Work     | limit: Int | filed: Str          | loose: Str           | command: Str {
   first_filing | 2          | ""                  | "A B D_p1 D_p2 E F"  | "init"
@@ -23,13 +22,9 @@ table Work     | limit: Int | filed: Str          | loose: Str           | comma
   by_hand      | 2          | "A B D_p1 D_p2"     | "Á C E_p1 E_p2 E_p3" | "tidy arc"
 }
 
-// Returns every path at which the disk has a scan of this name with its contents.
+// Only a rename may change a scan's name, so a file that has another doesn't count as a copy.
 fn copies_of(name: Str) -> List<Text> {
-  main_host().edit_disk(disk => {
-    disk.files.filter_map((path, contents) => {
-      if file_name(path) == name and contents == name.bytes { some(path) } else { none }
-    })
-  })
+  paths_holding(name).filter(path => file_name(path) == name)
 }
 
 // There are two while a move is half done.
@@ -42,10 +37,10 @@ fn copies_in_archive(name: Str) -> List<Text> {
 fn expect_found_in_place(misfiled: [Text] = []) {
   for path in files() {
     // The simulation may cut the power after any command, so look again before each one.
-    saved = main_host().read_file_bytes("arc/.shelves") else return  // `init` hasn't taken hold.
+    if catalog_bytes() is none { return }
     name = file_name(path)
     copies = copies_in_archive(name)
-    if copies.all(at => misfiled.has(at)) and Catalog.decode(saved)?.unfinished is none { continue }
+    if copies.all(at => misfiled.has(at)) and read_catalog().unfinished is none { continue }
     if not copies.is_empty() {
       expect copies.map(at => "{parent(at)}\n").has(run_ok("find arc {name}"))
     }
@@ -62,8 +57,7 @@ fn all_names() -> Set<Text> { Set.of(all_paths().map(path => copy file_name(path
 
 // The box that scans are added from isn't a range, and doesn't count.
 fn expect_none_crowded() {
-  saved = main_host().read_file_bytes("arc/.shelves") else panic("`init` has been run")
-  catalog = Catalog.decode(saved) else panic("the catalog is sound")
+  catalog = read_catalog()
   tree = read_tree()
   for folder in [""] + tree.folder_paths() {
     names = tree.inside(folder).map(path => copy file_name(path)).filter(name => name != "box")
@@ -76,7 +70,7 @@ fn expect_none_crowded() {
 
 fn survives_faults(command: Str, misfiled: [Text] = []) {
   names = all_names()
-  is_archive = main_host().read_file_bytes("arc/.shelves") is not none
+  is_archive = catalog_bytes() is not none
   count = files().size
   result = simulate(() => run_command(command))
   is_half_added = command.starts_with("add") and result.exit_code != 0 and files().size > count
@@ -201,17 +195,6 @@ test "no fault loses or hides a spread that was filed as a document of its own" 
   })
 }
 
-// A scan holds its first name, so this finds it by that, whatever it's named now.
-fn paths_holding(name: Str) -> List<Text> {
-  main_host().edit_disk(disk => {
-    disk.files.filter_map((path, contents) => if contents == name.bytes {
-      some(path)
-    } else {
-      none
-    })
-  })
-}
-
 fn folders_holding(names: [Text]) -> Set<Text> {
   Set.of(names.flat_map(name => paths_holding(name)).map(path => copy parent(path)))
 }
@@ -225,10 +208,7 @@ fn folders_found(name: Str) -> Set<Text> {
 // `names` has each page's old name and its new one. `others` are the pages that it's merged with.
 data Renaming { title: Text, new_title: Text, names: List<(Text, Text)>, others: List<Text> }
 
-fn has_begun() -> Bool {
-  saved = main_host().read_file_bytes("arc/.shelves") else panic("it's an archive")
-  Catalog.decode(saved)?.renames.size == 1
-}
+fn has_begun() -> Bool { read_catalog().renames.size == 1 }
 
 // The simulation may cut the power after any command, so this looks again before each one.
 fn Renaming.expect_found(self) {

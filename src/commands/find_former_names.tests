@@ -1,10 +1,8 @@
 // Examples of where a former title or scan name leads.
-import server/scenarios { CommandResult, read_file_bytes, run_command, write_file }
-import ../catalog { Catalog }
-import ../main
-import ../helpers/scenes { init_command, put, run_ok, start_archive }
-
-fn on_machine(scene: fn()) { scenarios.run(main.main, autostart: false, scene) }
+import server/scenarios { CommandResult, run_command, write_file }
+import ../helpers/scenes {
+  init_command, on_machine, put, read_catalog, run_ok, start_archive, write_catalog,
+}
 
 // Its ranges are "A – K" and "L – Ö", and stay so while each has few more scans.
 fn start_two_ranges(names: Str) {
@@ -220,10 +218,9 @@ test "a former scan name doesn't lead to a scan that a merge put in its place" w
 
 // Leaves the catalog as an earlier build would have saved it.
 fn forget_new_names() {
-  saved = read_file_bytes("arc/.shelves") else panic("it's an archive")
-  var catalog = Catalog.decode(saved) else panic("the catalog is sound")
+  var catalog = read_catalog()
   for edit made in catalog.renames { (made.new_scans, made.composed_scans) = (none, []) }
-  write_file("arc/.shelves", catalog.encode())
+  write_catalog(catalog)
 }
 
 test "an earlier build's records show that a scan stayed behind, and that its title was taken"

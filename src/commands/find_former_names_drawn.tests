@@ -2,8 +2,7 @@
 import random
 import unicode
 import server/scenarios { read_file, run_command, write_file }
-import ../main
-import ../helpers/scenes { files, read_tree, run_ok, start_archive }
+import ../helpers/scenes { files, on_machine, read_tree, run_ok, start_archive }
 import ../helpers/visitor { follow_labels }
 
 // Few enough that names are often used again.
@@ -105,7 +104,7 @@ fn Model.expect_leads(self, former: Str) {
 
 test "a former scan name leads to its own scan, as pages come and go among renames" (seed: Int)
     with scenarios {
-  scenarios.run(main.main, autostart: false, () => {
+  on_machine(() => {
     var rng = random.new(seed), model = Model {}
     start_archive(2, "")
     for number in 0..page_count { model.add(titles[0], number) }

@@ -2,10 +2,7 @@
 // last build from that time.
 import codec
 import server/scenarios { CommandResult, run_command, write_file }
-import ../main
-import ../helpers/scenes { files, put, run_ok }
-
-fn on_machine(scene: fn()) { scenarios.run(main.main, autostart: false, scene) }
+import ../helpers/scenes { files, on_machine, put, run_ok }
 
 // These were renamed, in order:
 //   Manntal_p1 -> Saga_p1

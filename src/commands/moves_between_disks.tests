@@ -5,9 +5,7 @@ import system
 import server/scenarios { CommandResult, main_host, move_clock, read_file, run_command }
 import ../labels { file_name }
 import ../main
-import ../helpers/scenes { put, run_ok, start_archive }
-
-fn on_machine(scene: fn()) { scenarios.run(main.main, autostart: false, scene) }
+import ../helpers/scenes { on_machine, put, run_ok, start_archive }
 
 fn open_scan(path: Path) -> io.File {
   main_host().run_function(() => io.open_to_write(path) catch e { panic("{e}") })

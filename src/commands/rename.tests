@@ -1,15 +1,7 @@
 // Examples of what a rename does to the folders, and of what the program itself refuses.
-import server/scenarios { CommandResult, read_file, run_command, write_file }
-import ../main
-import ../helpers/scenes { files, init_command, put, read_tree, run_ok, start_archive }
-
-fn on_machine(scene: fn()) { scenarios.run(main.main, autostart: false, scene) }
-
-fn expect_refused(arguments: Str, fault: Str) {
-  (tree, catalog) = (read_tree(), scenarios.read_file_bytes("arc/.shelves"))
-  result = run_command("rename arc {arguments}")
-  expect result.exit_code == 2 and result.stdout == "" and result.stderr.contains(fault)
-  expect read_tree() == tree and scenarios.read_file_bytes("arc/.shelves") == catalog
+import server/scenarios { read_file }
+import ../helpers/scenes {
+  expect_refused, files, init_command, on_machine, put, read_tree, run_ok, start_archive,
 }
 
 test "a document is renamed by its title or any scan's name, loose pages and all" with scenarios {

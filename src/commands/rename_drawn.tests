@@ -1,16 +1,13 @@
 // Runs drawn renames beside a model that follows each page, and never reads a title from a name.
 import random
 import unicode { nfc }
-import server/scenarios { read_file, read_file_bytes, run_command }
+import server/scenarios { read_file, run_command }
 import ../balance { balanced }
-import ../catalog { Catalog }
-import ../layout { Layout }
-import ../main
 import ../scans { documents_of }
 import ../helpers/actions { SmallLimit, start_lumpy }
 import ../helpers/names { Name, Spelling }
 import ../helpers/samples { icelandic }
-import ../helpers/scenes { init_command, put, read_tree, run_ok }
+import ../helpers/scenes { init_command, on_machine, put, read_catalog, read_tree, run_ok }
 import ../helpers/trees { Tree, expect_largest_parts_stay }
 import ../helpers/visitor { Holdings, follow_labels }
 
@@ -45,11 +42,6 @@ fn Model.drop_in(edit self, name: Name) {
   @pages.push(Page { name: name.text(), title, ending, contents: name.text() })
 }
 
-fn layout() -> Layout {
-  saved = read_file_bytes("arc/.shelves") else panic("it's an archive")
-  (Catalog.decode(saved) else panic("the catalog is sound")).layout
-}
-
 fn Model.rename(edit self, asked: Str, from: Str, to: Str, typed: Str, may_merge: Bool) {
   var pages = copy @pages, changes = List<(Text, Text)>()
   for edit page in pages {
@@ -63,7 +55,7 @@ fn Model.rename(edit self, asked: Str, from: Str, to: Str, typed: Str, may_merge
     or (to != from and not may_merge and @pages.any(page => page.title == to))
     or (@has_bare_pages and pages.any(page => page.title == to and loses_number(page)))
 
-  (before, old_layout) = (read_tree(), layout())
+  (before, old_layout) = (read_tree(), read_catalog().layout)
   result = run_command("rename arc {if may_merge { "--merge" } else { "" }} -- {asked} {typed}")
   after = read_tree()
   if is_refused {
@@ -83,7 +75,8 @@ fn Model.rename(edit self, asked: Str, from: Str, to: Str, typed: Str, may_merge
 
   // The layout is the one that's chosen for the final contents, with every folder read.
   keys = pages.map(page => icelandic().key(page.title))
-  expect layout() == balanced(old_layout, documents_of(keys.map(key => key[..])), @limit)
+  expect read_catalog().layout
+    == balanced(old_layout, documents_of(keys.map(key => key[..])), @limit)
 }
 
 // With bare numbers, a scan that has no page would take the end of such a title for one.
@@ -180,7 +173,7 @@ test "renames leave the folders right, and every former title and name leads on"
   first: List<Name>,
   turns: List<Turn>,
 ) with scenarios {
-  scenarios.run(main.main, autostart: false, () => {
+  on_machine(() => {
     var model = Model { limit, has_bare_pages }
     put("arc", "b_p1")
     model.pages.push(Page { name: "b_p1", title: "b", ending: "_p1", contents: "b_p1" })
@@ -210,7 +203,7 @@ test "renames leave the folders right, and every former title and name leads on"
 // Drawn names seldom put a full folder beside a nearly empty one, or make several levels.
 test "a rename changes only the ranges that it has to, in an archive of uneven folders" (seed: Int)
     with scenarios {
-  scenarios.run(main.main, autostart: false, () => {
+  on_machine(() => {
     var rng = random.new(seed)
     limit = 2 + rng.below(4)
     holdings = start_lumpy(edit rng, limit, 2)

@@ -3,11 +3,13 @@ import codec
 import random { Rng }
 import system { OpenFile }
 import unix { FileControl }
-import server/scenarios { main_host, read_file, read_file_bytes, run_command, write_file }
+import server/scenarios { main_host, run_command, write_file }
 import ../labels { file_name, parent }
 import ../main
 import ../helpers/actions { start_lumpy }
-import ../helpers/scenes { files, put, read_tree, run_ok, start_archive }
+import ../helpers/scenes {
+  catalog_bytes, expect_refused, files, put, read_tree, run_ok, scans_holding, start_archive,
+}
 
 // No file can be given a name that has `refused` in it.
 type FussyDisk { refused: Text }
@@ -53,14 +55,6 @@ fn on_disk_that_refuses(refused: Str, scene: fn()) {
     autostart: false,
     scene,
   )
-}
-
-fn expect_refused(arguments: Str, name: Str) {
-  (tree, catalog) = (read_tree(), read_file_bytes("arc/.shelves"))
-  result = run_command("rename arc {arguments}")
-  expect result.exit_code == 2 and result.stdout == ""
-  expect read_tree() == tree and read_file_bytes("arc/.shelves") == catalog
-  expect result.stderr.contains(name)
 }
 
 test "a name that the disk refuses leaves the archive as it was, and in working order"
@@ -133,19 +127,17 @@ test "whatever fails in a refused rename, its pages are found, and the next run 
   on_disk_that_refuses(doomed_ending, () => {
     var rng = random.new(seed)
     doomed = Doomed.draw(edit rng)
-    (tree, catalog) = (read_tree(), read_file_bytes("arc/.shelves"))
+    (tree, catalog) = (read_tree(), catalog_bytes())
     _ = simulate(() => run_command("rename arc {doomed.arguments}"))
     for page in doomed.pages {
       // The simulation may cut the power after any command, so look again before each one.
-      folders = files()
-        .filter(path => read_file("arc/{path}") == page)
-        .map(path => "{parent("arc/{path}")}\n")
+      folders = scans_holding(page).map(path => "{parent(path)}\n")
       result = run_command("find arc {page}")
       expect folders.has(result.stdout) and not result.stderr.contains("isn't there")
     }
 
     expect run_command("rename arc {doomed.arguments}").exit_code == 2
-    expect read_tree() == tree and read_file_bytes("arc/.shelves") == catalog
+    expect read_tree() == tree and catalog_bytes() == catalog
   })
 }
 

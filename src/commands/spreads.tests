@@ -2,12 +2,9 @@
 import random
 import server/scenarios { CommandResult, read_file, remove_file, run_command, write_file }
 import ../labels { file_name, parent }
-import ../main
 import ../helpers/early { EarlyArchive, EarlyScan }
-import ../helpers/scenes { files, init_command, put, read_tree, run_ok }
+import ../helpers/scenes { files, init_command, on_machine, put, read_tree, run_ok }
 import ../helpers/visitor { Holdings, follow_labels }
-
-fn on_machine(scene: fn()) { scenarios.run(main.main, autostart: false, scene) }
 
 test "spreads are filed, found and renamed with the single pages of their book" with scenarios {
   on_machine(() => {

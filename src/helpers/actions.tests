@@ -1,12 +1,12 @@
 // Drawn things to do to an archive, for the tests that run the real commands.
 import random { Rng }
 import unicode { nfc }
-import server/scenarios { main_host, read_file, remove_file, write_file }
+import server/scenarios { main_host, read_file, remove_file }
 import ../catalog { Catalog }
 import ../labels { file_name, join, parent }
 import ./names { Name }
 import ./samples { Lumpy, empty_catalog, icelandic }
-import ./scenes { files, init_command, put, read_tree, run_ok }
+import ./scenes { files, init_command, put, read_tree, run_ok, write_catalog }
 import ./visitor { Holdings }
 
 pub type SmallLimit = Int where 2 <= it <= 6
@@ -35,7 +35,7 @@ pub fn prepare_init(edit holdings: Holdings, names: [Name]) -> Text {
 pub fn start_lumpy(edit rng: Rng, limit: SmallLimit, depth: Size) -> Holdings {
   Lumpy { layout, names } = Lumpy.draw(edit rng, limit, depth)
   alphabet = icelandic()
-  write_file("arc/.shelves", Catalog { ..empty_catalog(limit), layout }.encode())
+  write_catalog(Catalog { ..empty_catalog(limit), layout })
   for name in names {
     put("arc/{labels.path(alphabet, layout, layout.home(alphabet.key(name)))}", name)
   }

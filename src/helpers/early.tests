@@ -1,6 +1,5 @@
 // Archives as they were filed before spreads were pages, when each was a document of its own.
 import random { Rng }
-import server/scenarios { write_file }
 import ../balance { balanced }
 import ../catalog { Catalog }
 import ../documents { PageNumbers }
@@ -8,7 +7,7 @@ import ../labels
 import ../layout { Layout }
 import ../scans { documents_of }
 import ./samples { empty_catalog, icelandic }
-import ./scenes { put }
+import ./scenes { put, write_catalog }
 import ./visitor { Holdings }
 
 // `book` is its document's title today, and `filed_as` the one that it was filed under.
@@ -54,7 +53,7 @@ pub fn EarlyArchive.create(self) -> Holdings {
   keys = @scans.map(scan => alphabet.key(scan.filed_as))
   layout = balanced(Layout.single(), documents_of(keys.map(key => key[..])), @limit)
   page_numbers: PageNumbers = if @has_bare_pages { :bare } else { :marked }
-  write_file("arc/.shelves", Catalog { ..empty_catalog(@limit), page_numbers, layout }.encode())
+  write_catalog(Catalog { ..empty_catalog(@limit), page_numbers, layout })
   for at, scan in @scans {
     put("arc/{labels.path(alphabet, layout, layout.home(keys[at]))}", scan.name())
   }

@@ -1,9 +1,13 @@
 // Helpers for tests that run the real main on a simulated machine, where the archive is arc/.
 import file_details
 import io
-import server/scenarios { CommandResult, main_host, run_command, write_file }
+import server/scenarios { main_host, read_file_bytes, run_command, write_file }
+import ../catalog { Catalog }
+import ../main
 import ./samples { icelandic_letters }
 import ./trees { Tree }
+
+pub fn on_machine(scene: fn()) { scenarios.run(main.main, autostart: false, scene) }
 
 // Writes a file for each word. Each one holds its own name.
 pub fn put(folder: Str, names: Str) {
@@ -30,9 +34,46 @@ pub fn run_ok(command: Str) -> Text {
   result.stdout
 }
 
+// Runs a rename that has to change nothing, and to give a message that has `fault` in it.
+pub fn expect_refused(arguments: Str, fault: Str) {
+  (tree, saved) = (read_tree(), catalog_bytes())
+  result = run_command("rename arc {arguments}")
+  expect result.exit_code == 2 and result.stdout == "" and result.stderr.contains(fault)
+  expect read_tree() == tree and catalog_bytes() == saved
+}
+
 pub fn start_archive(limit: Int, names: Str) {
   put("arc", names)
   _ = run_ok(init_command(limit))
+}
+
+const catalog_path = "arc/.shelves"
+
+// Returns none until `init` has taken hold.
+pub fn catalog_bytes() -> List<u8>? { read_file_bytes(catalog_path) }
+
+pub fn read_catalog() -> Catalog {
+  saved = catalog_bytes() else panic("it's an archive")
+  Catalog.decode(saved) else panic("the catalog is sound")
+}
+
+pub fn write_catalog(catalog: Catalog) { write_file(catalog_path, catalog.encode()) }
+
+// Returns the path of every file on the machine that holds this text. A scan holds its first name,
+// so this finds it by that, whatever it's named now.
+pub fn paths_holding(text: Str) -> List<Text> {
+  main_host().edit_disk(disk => {
+    disk.files.filter_map((path, contents) => if contents == text.bytes {
+      some(path)
+    } else {
+      none
+    })
+  })
+}
+
+// The same, for those that a visitor to the archive would see.
+pub fn scans_holding(text: Str) -> List<Text> {
+  paths_holding(text).filter(path => path.starts_with("arc/") and not path.contains("/."))
 }
 
 // Returns the paths of the archive's files, apart from hidden ones, in the order of their bytes.
