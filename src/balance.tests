@@ -97,14 +97,14 @@ fn expect_settled(layout: Layout, documents: [Document], limit: Limit) {
   }
 }
 
-type SmallLimit = Int where 2 <= it <= 7
+type LimitUpTo7 = Int where 2 <= it <= 7
 
 type Change =
-  | add(number: u8, pages: SmallLimit)
+  | add(number: u8, pages: LimitUpTo7)
   | add_run(from: u8)
   | remove_run(from: u8, size: u8)
 
-test "every batch of changes leaves a settled layout" (limit: SmallLimit, changes: List<Change>) {
+test "every batch of changes leaves a settled layout" (limit: LimitUpTo7, changes: List<Change>) {
   var layout = Layout.single(), numbers = List<Int>()
   for change in changes.first_items(12) {
     match change {
@@ -123,7 +123,7 @@ test "every batch of changes leaves a settled layout" (limit: SmallLimit, change
 type Numbers = List<u8> where it.size <= 300
 
 test "a new scan changes only the ranges that hold it, and their neighbors" (
-  limit: SmallLimit,
+  limit: LimitUpTo7,
   numbers: Numbers,
 ) {
   var layout = Layout.single(), names = List<Text>()

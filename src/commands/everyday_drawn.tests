@@ -3,7 +3,7 @@ import random
 import system
 import server/scenarios { main_host, read_file, run_command }
 import ../labels { file_name, join, parent }
-import ../helpers/actions { Action, SmallLimit, prepare_init, start_lumpy }
+import ../helpers/actions { Action, LimitUpTo6, prepare_init, start_lumpy }
 import ../helpers/names { Name, Spelling }
 import ../helpers/scenes { files, init_command, on_machine, put, read_tree, run_ok, set_mode }
 import ../helpers/trees { expect_largest_parts_stay }
@@ -51,7 +51,7 @@ fn expect_found(holdings: Holdings, spelling: Spelling) {
 }
 
 test "the folders are right after every command" (
-  limit: SmallLimit,
+  limit: LimitUpTo6,
   has_bare_pages: Bool,
   first: List<Name>,
   actions: List<Action>,
@@ -167,7 +167,7 @@ test "the folders are right after an add, whichever of its scans couldn't be mov
   })
 }
 
-test "no command needs to read a scan" (limit: SmallLimit, first: List<Name>, actions: List<Action>)
+test "no command needs to read a scan" (limit: LimitUpTo6, first: List<Name>, actions: List<Action>)
     with scenarios {
   on_machine(() => {
     var holdings = Holdings { limit, has_bare_pages: false }

@@ -3,7 +3,7 @@ import random
 import server/scenarios { check_concurrent, main_host, power_loss, run_command }
 import ../documents { title }
 import ../labels { file_name, parent }
-import ../helpers/actions { Action, SmallLimit, prepare_init, start_lumpy }
+import ../helpers/actions { Action, LimitUpTo6, prepare_init, start_lumpy }
 import ../helpers/early { EarlyArchive }
 import ../helpers/names { Name }
 import ../helpers/samples { icelandic }
@@ -160,7 +160,7 @@ fn action_survives_faults(action: Action, take holdings: Holdings) {
 type FewNames = List<Name> where it.size <= 12
 
 test "no fault loses or hides a scan of a drawn archive, whatever is being done to it" (
-  limit: SmallLimit,
+  limit: LimitUpTo6,
   has_bare_pages: Bool,
   first: FewNames,
   action: Action,

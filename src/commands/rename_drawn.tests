@@ -4,7 +4,7 @@ import unicode { nfc }
 import server/scenarios { read_file, run_command }
 import ../balance { balanced }
 import ../scans { documents_of }
-import ../helpers/actions { SmallLimit, start_lumpy }
+import ../helpers/actions { LimitUpTo6, start_lumpy }
 import ../helpers/names { Name, Spelling }
 import ../helpers/samples { icelandic }
 import ../helpers/scenes { init_command, on_machine, put, read_catalog, read_tree, run_ok }
@@ -18,7 +18,7 @@ data Page { name: Text, title: Text, ending: Text, contents: Text, typed: Text =
 data Former { text: Text, page: Size }
 
 data Model {
-  limit: SmallLimit,
+  limit: LimitUpTo6,
   has_bare_pages: Bool,
   pages: List<Page> = [],
   titles: List<Former> = [],
@@ -168,7 +168,7 @@ fn Model.title_of(self, target: Target) -> Text {
 }
 
 test "renames leave the folders right, and every former title and name leads on" (
-  limit: SmallLimit,
+  limit: LimitUpTo6,
   has_bare_pages: Bool,
   first: List<Name>,
   turns: List<Turn>,

@@ -9,21 +9,22 @@ import ./samples { Lumpy, empty_catalog, icelandic }
 import ./scenes { files, init_command, put, read_tree, run_ok, write_catalog }
 import ./visitor { Holdings }
 
-pub type SmallLimit = Int where 2 <= it <= 6
+pub type LimitUpTo6 = Int where 2 <= it <= 6
+type ScanCount = Int where 2 <= it <= 6
 type Batch = List<Name> where 1 <= it.size <= 4
 
 // A u8 picks one of the archive's scans or folders.
 pub type Action =
   | add(Name)
   | add_batch(Batch)
-  | remove(scan: u8, count: SmallLimit)
+  | remove(scan: u8, count: ScanCount)
   | remove_document(scan: u8)
   | drop_at_top(Name)
   | drop_anywhere(Name, folder: u8)
   | misfile(scan: u8, folder: u8)
   | remove_beside_misfiled(scan: u8, misfiled: u8)
-  | delete_by_hand(scan: u8, count: SmallLimit)
-  | change_limit(SmallLimit)
+  | delete_by_hand(scan: u8, count: ScanCount)
+  | change_limit(LimitUpTo6)
 
 // Puts the scans in a folder that's to become the archive, and returns the command for that.
 pub fn prepare_init(edit holdings: Holdings, names: [Name]) -> Text {
@@ -32,7 +33,7 @@ pub fn prepare_init(edit holdings: Holdings, names: [Name]) -> Text {
 }
 
 // Starts a settled archive in which full folders lie beside nearly empty ones.
-pub fn start_lumpy(edit rng: Rng, limit: SmallLimit, depth: Size) -> Holdings {
+pub fn start_lumpy(edit rng: Rng, limit: LimitUpTo6, depth: Size) -> Holdings {
   Lumpy { layout, names } = Lumpy.draw(edit rng, limit, depth)
   alphabet = icelandic()
   write_catalog(Catalog { ..empty_catalog(limit), layout })

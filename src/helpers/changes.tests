@@ -33,7 +33,7 @@ fn layout_for(from: Layout, names: [Text], limit: Limit) -> Layout {
   balanced(from, documents_of(keys.map(key => key[..])), limit)
 }
 
-pub type SmallLimit = Int where 2 <= it <= 5
+pub type LimitUpTo5 = Int where 2 <= it <= 5
 
 // Each scan is filed, or loose at the top, or left in the first folder by mistake.
 pub type Whereabouts = filed | loose | misfiled
@@ -42,7 +42,7 @@ pub type Whereabouts = filed | loose | misfiled
 pub data Sketch {
   earlier: List<u8>,
   present: List<(u8, Whereabouts)>,
-  limits: (SmallLimit, SmallLimit),
+  limits: (LimitUpTo5, LimitUpTo5),
 }
 
 pub fn Sketch.change(self) -> Change {
