@@ -38,3 +38,19 @@ test "a catalog that an earlier build saved is still read" {
     unfinished: Rearrangement { from: Layout.single(), stages },
   }
 }
+
+// Three builds each made a rename in this one. Lára became Ari before spreads were pages, and Ari
+// became Edda before new names were recorded. Then Jón_Þór, with a separate accent, joined Edda.
+const renames_sample =
+  "87f7215484d8a43eb6fecbeeeb04efa3084d07610ab8156c2d8f30ea456552909040430b2116441a0c210b4341"
+    + "72690000e0ea01321d22c34044110f0f0b430b211644456464610100e0ea012102f547ea013432c25844110f0f"
+    + "0b47181e1c002c1e2144456464610101ea02469913eefcc81a77ea0251b540b98e63cbc1c059826081ad17a101"
+    + "7cb46140582e61c3a1626364c3b065c3a966676869c3ad6a6b6c6d6e6fc3b3707172737475c3ba76777879c3bd"
+    + "7ac3bec3a6c3b609e0c984f26c"
+
+test "renames of every age are saved again as the same bytes" {
+  saved = codec.from_hex(renames_sample) else panic("it's hex")
+  catalog = Catalog.decode(saved) else panic("the catalog is sound")
+  expect catalog.renames.map(rename => rename.title) == ["Ari", "Edda", "Edda"]
+  expect catalog.encode() == saved
+}

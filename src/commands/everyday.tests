@@ -356,3 +356,55 @@ test "a hidden file in a range that's joined away gives nothing to complain of" 
     expect read_file("arc/.set aside/1/.DS_Store") == ".DS_Store"
   })
 }
+
+test "remove leaves a scan that isn't filed, even though find sees it" with scenarios {
+  on_machine(() => {
+    start_archive(2, "A B D E F G H I")
+    folder = each("arc", "arc/A – É")
+    put(folder, "Bára")
+    name = each("Bára", "Ba\u{301}ra")
+    expect run_ok("find arc {name}") == "{folder}\n"
+    expect run_command("remove arc {name} --to out") == CommandResult {
+      exit_code: 1,
+      stdout: "Moved 0 scans and 0 folders.\n",
+      stderr: "shelves: {name} isn't filed in the archive\n",
+    }
+  })
+}
+
+test "a Swedish archive is filed, thinned out and given a new limit" with scenarios {
+  on_machine(() => {
+    for name in ["Anna.tif", "Åsa p1.tif", "Åsa p2.tif", "Åsa p3.tif", "Ärla.tif", ".DS_Store"] {
+      write_file("arc/{name}", name)
+    }
+
+    write_file("arc/A – Ö/Bo.tif", "the first scan")
+    write_file("arc/Bo.tif", "a better scan")
+    init = "init arc --alphabet abcdefghijklmnopqrstuvwxyz"
+    cases: List<(Text, Int, Text, Text)> = [
+      ("{init}åäö --limit 2", 1, "Moved 5 scans and 1 folder.\n", "another"),
+      (
+        "list arc",
+        0,
+        "A – Z\n    A – Z  (2 scans)\nÅ – Ö\n    Å  (3 scans)\n    Ä – Ö  (1 scan)\n",
+        "",
+      ),
+      ("find arc Ørsted", 0, "arc/Å – Ö/Ä – Ö\n", "belongs"),
+      ("remove arc Bo.tif --to arc", 2, "", "--to"),
+      (
+        "remove arc Bo.tif Ärla.tif --to out",
+        0,
+        "Removed 2 scans. Moved 0 scans and 1 folder.\n",
+        "",
+      ),
+      ("tidy arc", 0, "Moved 1 scan and 0 folders.\n", ""),
+      ("{init}äåö --limit 9", 2, "", "alphabet"),
+      ("{init}åäö --limit 9", 0, "Moved 2 scans and 1 folder.\n", ""),
+    ]
+    for (command, exit_code, stdout, message) in cases {
+      result = run_command(command)
+      expect result.exit_code == exit_code and result.stdout == stdout
+      expect result.stderr.contains(message)
+    }
+  })
+}

@@ -5,7 +5,7 @@ import system
 import server/scenarios { CommandResult, main_host, move_clock, read_file, run_command }
 import ../labels { file_name }
 import ../main
-import ../helpers/scenes { on_machine, put, run_ok, start_archive }
+import ../helpers/scenes { on_machine, paths_holding, put, run_ok, set_mode, start_archive }
 
 fn open_scan(path: Path) -> io.File {
   main_host().run_function(() => io.open_to_write(path) catch e { panic("{e}") })
@@ -168,5 +168,17 @@ test "on one disk, a new scan is added at once, and an open one is removed whole
     _ = run_ok("remove arc Ari --to out")
     write(file, " first")
     expect traces_of("Ari") == [("out/Ari", "Ari first")]
+  })
+}
+
+test "a scan whose original can't be deleted counts as added, with a notice" with scenarios {
+  on_machine(() => {
+    start_archive(9, "")
+    put("/tmp/in", "Ari")
+    set_mode("/tmp/in", 0o555)
+    result = run_command("add arc /tmp/in")
+    expect result.exit_code == 1 and result.stdout == "Added 1 scan. Moved 0 scans and 0 folders.\n"
+    expect result.stderr.lines() is [line] and line.contains("was copied, but the original stays")
+    expect paths_holding("Ari").sorted() == ["/tmp/in/Ari", "arc/A – Ö/Ari"]
   })
 }

@@ -228,3 +228,15 @@ test "a rename takes a spread that's loose above the folder where it used to bel
     expect read_file("{run_ok("find arc Saga").trim_end()}/Saga_síða_1-2") == "Manntal_síða_1-2"
   })
 }
+
+test "remove doesn't take a page that's misfiled among its book's spreads" with scenarios {
+  on_machine(() => {
+    start_parted_book()
+    path = files().first_where(path => path.ends_with("síða_1-2")) else panic("it was filed")
+    name = each("Manntal_p10", "Manntal_p10-11")
+    put("arc/{parent(path)}", name)
+    expect run_ok("find arc {name}") == "arc/{parent(path)}\n"
+    result = run_command("remove arc {name} --to out")
+    expect result.exit_code == 1 and result.stderr == "shelves: {name} isn't filed in the archive\n"
+  })
+}
