@@ -4,9 +4,9 @@ import crc
 import ./alphabet { Key }
 import ./balance { Limit }
 import ./documents { PageNumbers }
-import ./history { Rename }
 import ./layout { Layout }
 import ./plan { Stage }
+import ./records { Rename }
 
 // While there's an `unfinished` rearrangement, `layout` is the one that it leads to.
 pub data Catalog {

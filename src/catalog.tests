@@ -48,9 +48,11 @@ const renames_sample =
     + "7cb46140582e61c3a1626364c3b065c3a966676869c3ad6a6b6c6d6e6fc3b3707172737475c3ba76777879c3bd"
     + "7ac3bec3a6c3b609e0c984f26c"
 
-test "renames of every age are saved again as the same bytes" {
+test "renames of every era are saved again as the same bytes" {
   saved = codec.from_hex(renames_sample) else panic("it's hex")
   catalog = Catalog.decode(saved) else panic("the catalog is sound")
-  expect catalog.renames.map(rename => rename.title) == ["Ari", "Edda", "Edda"]
+  [first, second, third] = catalog.renames else panic("it has three")
+  expect first.era() is :early and second.era() is :interim and third.era() is :current([_, _])
+  expect third.composed_fingerprints.size == 1
   expect catalog.encode() == saved
 }

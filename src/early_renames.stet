@@ -3,7 +3,8 @@
 import ./alphabet { gap }
 import ./archive { Archive }
 import ./documents
-import ./history { Rename }
+import ./history
+import ./records { Rename }
 
 // `title` is the last that an early rename gave the document, and `last` is that rename's position.
 // `book_title` is the book's present title, if it has been renamed since.
@@ -13,7 +14,7 @@ pub data Spread { title: Text, last: Size, book_title: Text?, has_book_left: Boo
 // did depends on its ending, since "Saga bls 2-3 p1" is still a page of "Saga bls 2-3".
 pub fn spreads(archive: Archive) -> Map<Size, Spread> {
   renames = archive.catalog.renames
-  early = renames[..renames.count(rename => not rename.knows_spreads)]
+  early = renames[..records.early_count(renames)]
   var found = Map<Size, Spread>()
   if not early.any(rename => may_be_spread(archive, rename.title)) { return found }
 
@@ -36,7 +37,13 @@ fn may_be_spread(archive: Archive, title: Str) -> Bool {
 // Returns a merge into the book that the title names. It takes no title away, since no key is a
 // gap.
 fn into_book(archive: Archive, rename: Rename) -> Rename {
-  Rename { from: [gap], to: archive.key(rename.title), title: "", is_merge: true, scans: [] }
+  Rename {
+    from: [gap],
+    to: archive.key(rename.title),
+    title: "",
+    is_merge: true,
+    old_fingerprints: [],
+  }
 }
 
 // Returns what its title is now.

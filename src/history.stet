@@ -1,23 +1,8 @@
-// The renames that an archive remembers, and where they have led.
+// Where the renames that an archive remembers have led its documents.
 part history_rules
 
-import crc
 import ./alphabet { Key }
-
-// `title` is the new one as it was typed, and `to` is its key. The scans' names are only kept as
-// fingerprints, so that the catalog stays small however many pages the documents have.
-pub data Rename {
-  from: Key,
-  to: Key,
-  title: Text,
-  is_merge: Bool,
-  scans: List<u32>,                // their old names
-  knows_spreads: Bool = false,     // false if it was made before spreads were pages
-  new_scans: List<u32>? = none,    // their new names, composed, which earlier builds didn't record
-  composed_scans: List<u32> = [],  // their old names, composed, where that's another spelling
-}
-
-pub fn fingerprint(name: Str) -> u32 { crc.crc32(0, name) }
+import ./records { Rename }
 
 // What has become of a document since it was renamed. `last` is the position of its last rename. It
 // `has_left` if another has since taken that title without a merge, which shows that it was free.

@@ -1,7 +1,7 @@
 type Title = u8 where it < 5
 
 fn rename(from: u8, to: u8, is_merge: Bool = false) -> Rename {
-  Rename { from: [from], to: [to], title: "{to}", is_merge, scans: [] }
+  Rename { from: [from], to: [to], title: "{to}", is_merge, old_fingerprints: [] }
 }
 
 fn lasts(renames: [Rename]) -> List<Size> { fates(renames).map(fate => fate.last) }

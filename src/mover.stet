@@ -8,11 +8,11 @@ import io
 import unix { FileInfo }
 import ./archive { Archive, is_hidden, is_scan }
 import ./catalog { Catalog, Rearrangement }
-import ./history { Rename }
 import ./labels { join, parent }
 import ./layout { Layout }
 import ./lookup
 import ./plan { Stage, Step }
+import ./records { Rename }
 import ./report { Report, notice }
 import ./spellings { composed }
 

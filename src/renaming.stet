@@ -5,11 +5,11 @@ import ./archive { Archive, is_hidden, is_scan_name }
 import ./citations
 import ./documents
 import ./filing
-import ./history { Rename, fingerprint }
 import ./labels { join }
 import ./lookup
 import ./mover
 import ./plan { Stage }
+import ./records { Rename }
 import ./report { Report, notice }
 import ./scans { Retitled, Scan }
 import ./sight { Sight }
@@ -85,19 +85,7 @@ pub fn rename(path: Path, name: Str, title: Str, may_merge: Bool, edit report: R
   stages = plan.stages(archive.alphabet, before, after, scans, survey.unread(before), retitled)
   check_paths_are_free(archive, stages)
 
-  made = Rename {
-    from,
-    to,
-    title,
-    is_merge,
-    scans: retitled.map(page => fingerprint(page.scan.name)),
-    knows_spreads: true,
-    new_scans: retitled.map(page => fingerprint(composed(page.new_name))),
-    composed_scans: retitled
-      .filter(page => composed(page.scan.name) != page.scan.name)
-      .map(page => fingerprint(composed(page.scan.name))),
-  }
-
+  made = Rename.of(from, to, title, is_merge, retitled)
   mover.rearrange(
     edit archive,
     after,

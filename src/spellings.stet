@@ -11,12 +11,16 @@ pub fn composed(name: Str) -> Text {
 
 pub fn are_one_name(name: Str, other: Str) -> Bool { composed(name) == composed(other) }
 
-// Returns the spellings that a scan of this name is likely to have, of which the given one is the
-// first. Its title and its ending may differ, since a rename only replaces the title.
-pub fn likely(name: Str, page_numbers: PageNumbers) -> List<Text> {
+// A name as it was given, and the other spellings that a scan of that name is likely to have.
+pub data Likely { given: Text, others: List<Text> }
+
+// A name's title and its ending may differ in spelling, since a rename only replaces the title.
+pub fn likely(name: Str, page_numbers: PageNumbers) -> Likely {
   start = name.trim_suffix(documents.ending(name, page_numbers).trim_prefix(" "))
   endings = forms(name[start.size..])
-  forms(start).flat_map(title => endings.map(ending => title + ending))
+  var others = forms(start).flat_map(title => endings.map(ending => title + ending))
+  others.retain(spelling => spelling != name)
+  Likely { given: name, others }
 }
 
 fn forms(text: Str) -> List<Text> {

@@ -1,10 +1,11 @@
 // Follows a scan through the renames that it took part in. Those needn't be all of its document's,
 // since a scan may be out of the archive for a while.
+part early_trails
+
 import ./alphabet { Key }
 import ./archive { Archive }
-import ./documents
-import ./history { Rename, fingerprint }
-import ./spellings { composed }
+import ./records { Rename }
+import ./spellings { Likely }
 
 // What has left the archive, and had its name or its title given to another.
 pub type Departure = scan | document
@@ -21,60 +22,37 @@ type Trails { by_document: Map<Key, List<Trail>> = Map(), outcomes: Map<Size, Ou
 // Returns what has become of each scan that had this name, by the position of the rename that took
 // the name away. All are followed at once, so as to look at each rename once.
 pub fn outcomes(archive: Archive, name: Str) -> Map<Size, Outcome> {
-  renames = archive.catalog.renames
-  (key, early_key) = (archive.key(name), archive.early_key(name))
+  (renames, key) = (archive.catalog.renames, archive.key(name))
   likely = spellings.likely(name, archive.catalog.page_numbers)
-  var trails = Trails {}
-  for at, rename in renames {
-    if rename.knows_spreads and renames.get(at - 1)?.knows_spreads == false {
-      trails.put_spreads_in_books(archive)
-    }
-
-    var moved = trails.leave(archive, rename)
-    if rename.from == (if rename.knows_spreads { key } else { early_key })
-        and old_spelling(rename, likely) is some(spelling) {
-      moved.push(Trail { name: spelling, starts: [at] })
-    }
-
-    trails.make_way(rename)
-    for trail in take moved {
-      trails.put(rename.to, Trail {
-        name: new_name(archive, rename, trail.name),
-        starts: take trail.starts,
-      })
-    }
-  }
-
+  var trails = after_early_renames(archive, likely)
+  for at in records.early_count(renames)..renames.size { trails.follow(archive, at, likely, key) }
   for trail in trails.by_document.values().flat_map(group => group) { trails.end(trail, none) }
 
   trails.outcomes
 }
 
-// Returns how the scan was spelled, if the rename had one of this name. A fingerprint can't be
-// respelled, so the likely ones are tried. Earlier builds recorded nothing else.
-fn old_spelling(rename: Rename, likely: [Text]) -> Text? {
-  for name in likely {
-    if rename.scans.has(fingerprint(name)) { return name }
+// Takes the trails through one rename. A new one starts there if it renamed a scan that had this
+// name, and so was a page of the document with this key.
+fn Trails.follow(edit self, archive: Archive, at: Size, name: Likely, key: Key) {
+  rename = archive.catalog.renames[at]
+  var moved = @leave(archive, rename)
+  if rename.from == key and rename.old_spelling(name) is some(spelling) {
+    moved.push(Trail { name: spelling, starts: [at] })
   }
 
-  if rename.composed_scans.has(fingerprint(composed(likely[0]))) { likely[0] } else { none }
-}
-
-fn new_name(archive: Archive, rename: Rename, name: Str) -> Text {
-  page_numbers = archive.catalog.page_numbers
-  if rename.knows_spreads {
-    return "{rename.title}{documents.ending(name, page_numbers)}"
+  @make_way(rename)
+  for trail in take moved {
+    new_name = rename.new_name(trail.name, archive.catalog.page_numbers)
+    @put(rename.to, Trail { name: new_name, starts: take trail.starts })
   }
-
-  "{rename.title}{documents.early_ending(name, page_numbers)}"
 }
 
 // Takes out the trails of the scans that the rename gave new names.
-fn Trails.leave(edit self, archive: Archive, rename: Rename) -> List<Trail> {
+fn Trails.leave(edit self, archive: Archive, rename: records.Rename) -> List<Trail> {
   var moved = List<Trail>()
   for trail in take (@by_document.swap_remove(rename.from) else []) {
     likely = spellings.likely(trail.name, archive.catalog.page_numbers)
-    if old_spelling(rename, likely) is some(name) {
+    if rename.old_spelling(likely) is some(name) {
       moved.push(Trail { name, starts: take trail.starts })
     } else {
       is_left_behind = trail.is_left_behind or rename.to != rename.from
@@ -86,7 +64,7 @@ fn Trails.leave(edit self, archive: Archive, rename: Rename) -> List<Trail> {
 }
 
 // A name that a rename gives out was free, so whatever last had it has left.
-fn Trails.make_way(edit self, rename: Rename) {
+fn Trails.make_way(edit self, rename: records.Rename) {
   for trail in take (@by_document.swap_remove(rename.to) else []) {
     if displaced(rename, trail) is some(departure) {
       @end(trail, departure)
@@ -96,14 +74,9 @@ fn Trails.make_way(edit self, rename: Rename) {
   }
 }
 
-fn displaced(rename: Rename, trail: Trail) -> Departure? {
-  takes_title = not rename.is_merge and rename.to != rename.from
-  if takes_title and not trail.is_left_behind { return :document }
-
-  // Without a record of the new names, all that's known is that a free title had no scans.
-  takes_name =
-    rename.new_scans.map(names => names.has(fingerprint(composed(trail.name)))) else takes_title
-  if takes_name { :scan } else { none }
+fn displaced(rename: records.Rename, trail: Trail) -> Departure? {
+  if rename.takes_free_title() and not trail.is_left_behind { return :document }
+  if rename.gives_out(trail.name) { :scan } else { none }
 }
 
 // Trails that come to one name go on as one.
@@ -116,11 +89,4 @@ fn Trails.put(edit self, key: Key, take trail: Trail) {
 
 fn Trails.end(edit self, trail: Trail, departure: Departure?) {
   for at in trail.starts { @outcomes[at] = Outcome { name: trail.name, departure } }
-}
-
-// Until now each spread was a document of its own.
-fn Trails.put_spreads_in_books(edit self, archive: Archive) {
-  for _, group in replace(edit @by_document, Map()) {
-    for trail in group { @put(archive.key(trail.name), trail) }
-  }
 }

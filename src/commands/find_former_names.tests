@@ -216,15 +216,17 @@ test "a former scan name doesn't lead to a scan that a merge put in its place" w
   })
 }
 
-// Leaves the catalog as an earlier build would have saved it.
+// Leaves the catalog as a build that made interim records would have saved it.
 fn forget_new_names() {
   var catalog = read_catalog()
-  for edit made in catalog.renames { (made.new_scans, made.composed_scans) = (none, []) }
+  for edit made in catalog.renames {
+    (made.new_fingerprints, made.composed_fingerprints) = (none, [])
+  }
+
   write_catalog(catalog)
 }
 
-test "an earlier build's records show that a scan stayed behind, and that its title was taken"
-    with scenarios {
+test "interim records show that a scan stayed behind, and that its title was taken" with scenarios {
   on_machine(() => {
     start_two_ranges("Ari_p1 Ari_p2 Lára_p1")
     rename("Ari Þór")
@@ -241,8 +243,7 @@ test "an earlier build's records show that a scan stayed behind, and that its ti
   })
 }
 
-test "an earlier build's records lead on from any spelling of a name, and give the file's own"
-    with scenarios {
+test "interim records lead on from any spelling of a name, and give the file's own" with scenarios {
   titles: List<Text> = ["Þórður_Jónsson", "Þo\u{301}rður_Jo\u{301}nsson"]
   endings: List<Text> = ["_síða_1", "_si\u{301}ða_1"]
   on_machine(() => {
