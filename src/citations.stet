@@ -2,23 +2,23 @@
 import ./archive { Archive }
 import ./documents
 import ./early_renames { Spread }
-import ./history { Fate }
+import ./history { Fate, Outcome }
 import ./lookup { Answer }
 import ./sight { Sight }
 import ./spellings { are_one_name }
-import ./trails { Departure, Outcome }
+import ./trails
 
-// What a former name has become. After a `departure`, `present` may now be another's.
-pub data Lead { former: Text, present: Text, to: Target, departure: Departure? }
+// What a former name has become.
+pub data Lead { former: Text, now: Outcome, to: Target }
 
-// What a lead's `present` is: a scan's name, a document's title, or a spread's early title.
+// What a lead ends at: a scan's name, a document's title, or a spread's early title.
 pub type Target = scan | document | spread
 
 pub fn Lead.notice(self) -> Text {
-  if @departure is some(what) {
-    "{@former} became {@present}, but that {what.name} has left the archive"
+  if @now.departure is some(what) {
+    "{@former} became {@now.name}, but that {what.name} has left the archive"
   } else {
-    "{@former} is now {@present}"
+    "{@former} is now {@now.name}"
   }
 }
 
@@ -31,27 +31,20 @@ pub fn leads(archive: Archive, edit sight: Sight, name: Str) -> List<Lead> {
   for at, fate in history.fates(renames) {
     scan = scans.get(at)
     if scan is some(outcome) and not are_one_name(outcome.name, name) {
-      found.add(Lead {
-        former: name,
-        present: outcome.name,
-        to: :scan,
-        departure: outcome.departure,
-      })
+      found.add(Lead { former: name, now: outcome, to: :scan })
     }
 
     if renames[at].from != title { continue }
-    (present, to, has_left) = if spreads.get(at) is some(spread)
+    (now, to) = if spreads.get(at) is some(spread)
         and became_spread(archive, edit sight, spread, fate) {
-      (spread.present(archive), Target.spread, spread.has_book_left)
+      (Outcome { name: spread.present(archive), departure: spread.departure }, Target.spread)
     } else {
-      (copy renames[fate.last].title, Target.document, fate.has_left)
+      (fate.outcome(renames), Target.document)
     }
 
-    departure: Departure? = if has_left { :document } else { none }
-
     // A title may be a scan's whole name too. One lead does for both, unless they have parted.
-    if archive.alphabet.key(present) != title and scan != Outcome { name: present, departure } {
-      found.add(Lead { former: name, present, to, departure })
+    if archive.alphabet.key(now.name) != title and scan != now {
+      found.add(Lead { former: name, now, to })
     }
   }
 
@@ -60,7 +53,7 @@ pub fn leads(archive: Archive, edit sight: Sight, name: Str) -> List<Lead> {
 
 // A title alone doesn't say whether its scans had pages of their own, so the folders have to.
 fn became_spread(archive: Archive, edit sight: Sight, spread: Spread, fate: Fate) -> Bool {
-  if fate.has_left {
+  if fate.departure is not none {
     return not lookup.folders_of_spread(archive, edit sight, spread.present(archive)).is_empty()
   }
 
@@ -83,8 +76,8 @@ pub fn directions(archive: Archive, name: Str) -> Directions {
 
   for lead in all {
     directions.notices.add(lead.notice())
-    if own is :found(_) or lead.departure is not none { continue }
-    directions.add(lead.present, follow(archive, edit sight, lead))
+    if own is :found(_) or lead.now.departure is not none { continue }
+    directions.add(lead.now.name, follow(archive, edit sight, lead))
   }
 
   if directions.folders.is_empty() { directions.add(name, own) }
@@ -95,11 +88,11 @@ pub fn directions(archive: Archive, name: Str) -> Directions {
 fn follow(archive: Archive, edit sight: Sight, lead: Lead) -> Answer {
   folders: List<Text> = match lead.to {
     :scan => []
-    :document => lookup.folders_of(archive, edit sight, archive.alphabet.key(lead.present))
-    :spread => lookup.folders_of_spread(archive, edit sight, lead.present)
+    :document => lookup.folders_of(archive, edit sight, archive.alphabet.key(lead.now.name))
+    :spread => lookup.folders_of_spread(archive, edit sight, lead.now.name)
   }
 
-  if folders.is_empty() { lookup.find(archive, edit sight, lead.present) } else { :found(folders) }
+  if folders.is_empty() { lookup.find(archive, edit sight, lead.now.name) } else { :found(folders) }
 }
 
 fn Directions.add(edit self, name: Str, answer: Answer) {

@@ -3,12 +3,12 @@
 import ./alphabet { gap }
 import ./archive { Archive }
 import ./documents
-import ./history
+import ./history { Departure }
 import ./records { Rename }
 
 // `title` is the last that an early rename gave the document, and `last` is that rename's position.
 // `book_title` is the book's present title, if it has been renamed since.
-pub data Spread { title: Text, last: Size, book_title: Text?, has_book_left: Bool }
+pub data Spread { title: Text, last: Size, book_title: Text?, departure: Departure? }
 
 // Returns the renames whose documents may have become spreads, by their positions. Whether a scan
 // did depends on its ending, since "Saga bls 2-3 p1" is still a page of "Saga bls 2-3".
@@ -21,9 +21,9 @@ pub fn spreads(archive: Archive) -> Map<Size, Spread> {
   books = history.fates(early.map(rename => into_book(archive, rename)) + renames[early.size..])
   for at, fate in history.fates(early) {
     (title, book) = (early[fate.last].title, books[fate.last])
-    if fate.has_left or not may_be_spread(archive, title) { continue }
+    if fate.departure is not none or not may_be_spread(archive, title) { continue }
     book_title: Text? = if book.last < early.size { none } else { renames[book.last].title }
-    found[at] = Spread { title, last: fate.last, book_title, has_book_left: book.has_left }
+    found[at] = Spread { title, last: fate.last, book_title, departure: book.departure }
   }
 
   found

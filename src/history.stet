@@ -4,32 +4,44 @@ part history_rules
 import ./alphabet { Key }
 import ./records { Rename }
 
+// What has left the archive, and had its name or its title given to another.
+pub type Departure = scan | document
+
+// What has become of a scan or a document. `name` is the last name or title that it was given.
+// After a `departure`, that may now be another's.
+pub data Outcome { name: Text, departure: Departure? }
+
 // What has become of a document since it was renamed. `last` is the position of its last rename. It
-// `has_left` if another has since taken that title without a merge, which shows that it was free.
-pub data Fate { last: Size, has_left: Bool }
+// has left if another has since taken that title without a merge, which shows that it was free.
+pub data Fate { last: Size, departure: Departure? }
+
+pub fn Fate.outcome(self, renames: [Rename]) -> Outcome {
+  Outcome { name: renames[@last].title, departure: @departure }
+}
 
 // Returns the fate of each rename's document. It goes backward, so as to look at each rename once.
 pub fn fates(renames: [Rename]) -> List<Fate> {
   claim result.size == renames.size
   claim every at in 0..renames.size {
-    (result[at].last, result[at].has_left) == followed(renames, at, at + 1)
+    (result[at].last, result[at].departure) == followed(renames, at, at + 1)
   }
 
   // Nobody is led back to an earlier rename, or to a title that's out of date.
   claim every at, fate in result {
-    at <= fate.last < renames.size and (fate.has_left or is_still_its_title(renames, fate.last))
+    at <= fate.last < renames.size
+      and (fate.departure is not none or is_still_its_title(renames, fate.last))
   }
 
   // For a title, the next rename that ends some document's time under it.
   var next = Map<Key, Size>()
-  var all = List.filled_by(renames.size, at => Fate { last: at, has_left: false })
+  var all = List.filled_by(renames.size, at => Fate { last: at, departure: none })
   for at, rename in reverse renames {
     invariant all.size == renames.size
-    invariant every todo in 0..at { all[todo] == Fate { last: todo, has_left: false } }
+    invariant every todo in 0..at { all[todo] == Fate { last: todo, departure: none } }
     invariant every done in at..all.size {
-      (all[done].last, all[done].has_left) == followed(renames, done, done + 1)
+      (all[done].last, all[done].departure) == followed(renames, done, done + 1)
         and done <= all[done].last < renames.size
-        and (all[done].has_left or is_still_its_title(renames, all[done].last))
+        and (all[done].departure is not none or is_still_its_title(renames, all[done].last))
     }
 
     invariant every _, later in next { at <= later < renames.size }
@@ -39,10 +51,10 @@ pub fn fates(renames: [Rename]) -> List<Fate> {
           == if renames[later].from == renames[todo].to {
             followed(renames, later, later + 1)
           } else {
-            (todo, true)
+            (todo, some(Departure.document))
           }
       } else {
-        followed(renames, todo, at) == (todo, false)
+        followed(renames, todo, at) == (todo, none)
           and every done in at..renames.size { not ends_title(renames[done], renames[todo].to) }
       }
     }
@@ -51,7 +63,7 @@ pub fn fates(renames: [Rename]) -> List<Fate> {
       all[at] = if renames[later].from == rename.to {
         all[later]
       } else {
-        Fate { last: at, has_left: true }
+        Fate { last: at, departure: :document }
       }
     }
 

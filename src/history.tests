@@ -12,7 +12,8 @@ expect lasts([rename(1, 2), rename(2, 3), rename(4, 2), rename(2, 5)]) == [1, 1,
 expect lasts([rename(1, 2), rename(3, 2, is_merge: true), rename(2, 2), rename(2, 1)])
   == [3, 3, 3, 3]
 
-expect fates([rename(1, 2), rename(3, 2), rename(2, 4)])[0] == Fate { last: 0, has_left: true }
+expect fates([rename(1, 2), rename(3, 2), rename(2, 4)])[0]
+  == Fate { last: 0, departure: :document }
 
 type Event = add(Title) | remove(Title) | rename(Title, Title)
 
@@ -31,10 +32,10 @@ test "each rename leads to its own document, as documents come, go and merge" (
         if not present.has(from) { continue }
         _ = present.swap_remove(from)
         own = (carried.swap_remove(from) else []) + [renames.size]
-        expected.push(Fate { last: 0, has_left: false })
+        expected.push(Fate { last: 0, departure: none })
         for at in own { expected[at].last = renames.size }
         if not present.has(to) {
-          for at in carried.swap_remove(to) else [] { expected[at].has_left = true }
+          for at in carried.swap_remove(to) else [] { expected[at].departure = :document }
         }
 
         renames.push(rename(from, to, is_merge: present.has(to)))

@@ -2,14 +2,14 @@
 part of history
 
 // The document has the title that rename `last` gave it, and those from `at` on are still to come.
-// Returns its last rename, and whether another document then took its title as a free one.
-spec fn followed(renames: [Rename], last: Int, at: Int) -> (Int, Bool) {
+// Returns its last rename, and a departure if another document then took its title as a free one.
+spec fn followed(renames: [Rename], last: Int, at: Int) -> (Int, Departure?) {
   require 0 <= last < at <= renames.size
   decreases renames.size - at
 
-  if at == renames.size { return (last, false) }
+  if at == renames.size { return (last, none) }
   if renames[at].from == renames[last].to { return followed(renames, at, at + 1) }
-  if renames[at].to == renames[last].to and not renames[at].is_merge { return (last, true) }
+  if renames[at].to == renames[last].to and not renames[at].is_merge { return (last, :document) }
   followed(renames, last, at + 1)
 }
 

@@ -4,14 +4,9 @@ part early_trails
 
 import ./alphabet { Key }
 import ./archive { Archive }
+import ./history { Departure, Outcome }
 import ./records { Rename }
 import ./spellings { Likely }
-
-// What has left the archive, and had its name or its title given to another.
-pub type Departure = scan | document
-
-// `name` is the last that the scan was given.
-pub data Outcome { name: Text, departure: Departure? }
 
 // `starts` has the positions of the renames that lead to this scan. It `is_left_behind` if its
 // document has gone on to another title without it.
