@@ -1,8 +1,8 @@
 // Answers for any name that someone may cite, whether it's a present one or a former one.
 import ./archive { Archive }
 import ./documents
-import ./early_renames { Spread }
-import ./history { Fate, Outcome }
+import ./early_renames
+import ./history { Outcome }
 import ./lookup { Answer }
 import ./sight { Sight }
 import ./spellings { are_one_name }
@@ -25,40 +25,46 @@ pub fn Lead.notice(self) -> Text {
 // Returns a lead for each document that had this title or a scan of this name, and no longer does.
 // The earliest rename comes first.
 pub fn leads(archive: Archive, edit sight: Sight, name: Str) -> List<Lead> {
-  (renames, title) = (archive.catalog.renames, archive.alphabet.key(name))
-  (scans, spreads) = (trails.outcomes(archive, name), early_renames.spreads(archive))
+  (scans, titles) = (scan_leads(archive, name), title_leads(archive, edit sight, name))
   var found = Set<Lead>()
-  for at, fate in history.fates(renames) {
-    scan = scans.get(at)
-    if scan is some(outcome) and not are_one_name(outcome.name, name) {
-      found.add(Lead { former: name, now: outcome, to: :scan })
-    }
-
-    if renames[at].from != title { continue }
-    (now, to) = if spreads.get(at) is some(spread)
-        and became_spread(archive, edit sight, spread, fate) {
-      (Outcome { name: spread.present(archive), departure: spread.departure }, Target.spread)
-    } else {
-      (fate.outcome(renames), Target.document)
-    }
+  for at in 0..archive.catalog.renames.size {
+    if scans.get(at) is some(lead) { found.add(lead) }
 
     // A title may be a scan's whole name too. One lead does for both, unless they have parted.
-    if archive.alphabet.key(now.name) != title and scan != now {
-      found.add(Lead { former: name, now, to })
-    }
+    if titles.get(at) is some(lead) and scans.get(at)?.now != lead.now { found.add(lead) }
   }
 
   found.keys()
 }
 
-// A title alone doesn't say whether its scans had pages of their own, so the folders have to.
-fn became_spread(archive: Archive, edit sight: Sight, spread: Spread, fate: Fate) -> Bool {
-  if fate.departure is not none {
-    return not lookup.folders_of_spread(archive, edit sight, spread.present(archive)).is_empty()
+// Returns the leads to the scans that had this name, by the positions of the renames that took it.
+fn scan_leads(archive: Archive, name: Str) -> Map<Size, Lead> {
+  var found = Map<Size, Lead>()
+  for at, now in trails.outcomes(archive, name) {
+    if not are_one_name(now.name, name) { found[at] = Lead { former: name, now, to: :scan } }
   }
 
-  fate.last == spread.last
-    and lookup.folders_of(archive, edit sight, archive.alphabet.key(spread.title)).is_empty()
+  found
+}
+
+// The same, for the documents that had this title.
+fn title_leads(archive: Archive, edit sight: Sight, name: Str) -> Map<Size, Lead> {
+  (renames, title) = (archive.catalog.renames, archive.alphabet.key(name))
+  fates = history.fates(renames)
+  spreads = early_renames.spreads(archive, edit sight, title, fates)
+  var found = Map<Size, Lead>()
+  for at, fate in fates {
+    if renames[at].from != title { continue }
+    lead = if spreads.get(at) is some(now) {
+      Lead { former: name, now, to: :spread }
+    } else {
+      Lead { former: name, now: fate.outcome(renames), to: :document }
+    }
+
+    if archive.alphabet.key(lead.now.name) != title { found[at] = lead }
+  }
+
+  found
 }
 
 pub data Directions { folders: Set<Text> = Set(), notices: Set<Text> = Set() }

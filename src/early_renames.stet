@@ -1,29 +1,43 @@
 // Follows the renames that were made before spreads were pages. Such a rename could give a document
 // a title like "Saga bls 2-3". Its scan has since become a page of Saga, and goes where that does.
-import ./alphabet { gap }
+import ./alphabet { Key }
 import ./archive { Archive }
 import ./documents
-import ./history { Departure }
-import ./records { Rename }
+import ./history { Fate, Outcome }
+import ./lookup
+import ./records
+import ./sight { Sight }
 
-// `title` is the last that an early rename gave the document, and `last` is that rename's position.
-// `book_title` is the book's present title, if it has been renamed since.
-pub data Spread { title: Text, last: Size, book_title: Text?, departure: Departure? }
-
-// Returns the renames whose documents may have become spreads, by their positions. Whether a scan
-// did depends on its ending, since "Saga bls 2-3 p1" is still a page of "Saga bls 2-3".
-pub fn spreads(archive: Archive) -> Map<Size, Spread> {
+// Returns what has become of each document that had this title and is now a spread, by the position
+// of the early rename that took the title away. `fates` are those of all the archive's renames.
+pub fn spreads(
+  archive: Archive,
+  edit sight: Sight,
+  title: Key,
+  fates: [Fate],
+) -> Map<Size, Outcome> {
   renames = archive.catalog.renames
   early = renames[..records.early_count(renames)]
-  var found = Map<Size, Spread>()
+  var found = Map<Size, Outcome>()
   if not early.any(rename => may_be_spread(archive, rename.title)) { return found }
 
-  books = history.fates(early.map(rename => into_book(archive, rename)) + renames[early.size..])
-  for at, fate in history.fates(early) {
-    (title, book) = (early[fate.last].title, books[fate.last])
-    if fate.departure is not none or not may_be_spread(archive, title) { continue }
-    book_title: Text? = if book.last < early.size { none } else { renames[book.last].title }
-    found[at] = Spread { title, last: fate.last, book_title, departure: book.departure }
+  endings = history.first_endings(renames, early.size)
+  for at, early_fate in history.fates(early) {
+    if early[at].from != title { continue }
+    early_title = early[early_fate.last].title
+    if early_fate.departure is not none or not may_be_spread(archive, early_title) { continue }
+    spread = follow_book(archive, early_title, endings, fates)
+
+    // A title alone doesn't say whether its scans had pages of their own, as "Saga bls 2-3 p1" has.
+    // Those aren't spreads, and kept the title. So the folders have to tell.
+    is_spread = if fates[at].departure is not none {
+      not lookup.folders_of_spread(archive, edit sight, spread.name).is_empty()
+    } else {
+      fates[at].last == early_fate.last
+        and lookup.folders_of(archive, edit sight, archive.alphabet.key(early_title)).is_empty()
+    }
+
+    if is_spread { found[at] = spread }
   }
 
   found
@@ -34,20 +48,12 @@ fn may_be_spread(archive: Archive, title: Str) -> Bool {
   documents.is_spread(if archive.catalog.page_numbers is :bare { "{title}-1" } else { title })
 }
 
-// Returns a merge into the book that the title names. It takes no title away, since no key is a
-// gap.
-fn into_book(archive: Archive, rename: Rename) -> Rename {
-  Rename {
-    from: [gap],
-    to: archive.key(rename.title),
-    title: "",
-    is_merge: true,
-    old_fingerprints: [],
-  }
-}
-
-// Returns what its title is now.
-pub fn Spread.present(self, archive: Archive) -> Text {
-  book_title = @book_title else return @title
-  "{book_title}{documents.ending(@title, archive.catalog.page_numbers)}"
+// Returns what has become of a spread that had this title when it became a page of its book.
+// `endings` has the first rename since then that ended each title.
+fn follow_book(archive: Archive, title: Str, endings: Map<Key, Size>, fates: [Fate]) -> Outcome {
+  (renames, key) = (archive.catalog.renames, archive.key(title))
+  at = endings.get(key) else return Outcome { name: title, departure: none }
+  if renames[at].from != key { return Outcome { name: title, departure: :document } }
+  book = fates[at].outcome(renames)
+  Outcome { ..book, name: book.name + documents.ending(title, archive.catalog.page_numbers) }
 }

@@ -73,3 +73,20 @@ pub fn fates(renames: [Rename]) -> List<Fate> {
 
   all
 }
+
+// Returns, for each title, the first rename from `start` on that ends a document's time under it.
+// That's one which takes the title away, or gives it to another document as a free one.
+pub fn first_endings(renames: [Rename], start: Size) -> Map<Key, Size> {
+  require start <= renames.size
+  claim every title: Key { is_first_ending(renames, start, title, result.get(title)) }
+
+  var first = Map<Key, Size>()
+  for at in reverse start..renames.size {
+    invariant every title: Key { is_first_ending(renames, at, title, first.get(title)) }
+
+    first[renames[at].from] = at
+    if not renames[at].is_merge { first[renames[at].to] = at }
+  }
+
+  first
+}

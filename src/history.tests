@@ -15,6 +15,11 @@ expect lasts([rename(1, 2), rename(3, 2, is_merge: true), rename(2, 2), rename(2
 expect fates([rename(1, 2), rename(3, 2), rename(2, 4)])[0]
   == Fate { last: 0, departure: :document }
 
+// Title 2 is only merged into, title 3 is given out as a free one, and title 1 ended before the
+// start.
+expect first_endings([rename(1, 2), rename(4, 2, is_merge: true), rename(5, 3), rename(3, 4)], 1)
+  == Map.of_pairs([([4], 1), ([5], 2), ([3], 2)])
+
 type Event = add(Title) | remove(Title) | rename(Title, Title)
 
 // Each document carries the positions of its renames. One that's removed leaves them with its

@@ -23,3 +23,12 @@ spec fn is_still_its_title(renames: [Rename], last: Int) -> Bool {
 spec fn ends_title(rename: Rename, title: [u8]) -> Bool {
   rename.from == title or (rename.to == title and not rename.is_merge)
 }
+
+// No rename from `start` on ends the title before `first` does. If that's none, none does at all.
+spec fn is_first_ending(renames: [Rename], start: Int, title: [u8], first: Size?) -> Bool {
+  require 0 <= start
+
+  (if first is some(at) {
+    start <= at < renames.size and ends_title(renames[at], title)
+  }) and every at in start..(first else renames.size) { not ends_title(renames[at], title) }
+}
