@@ -111,6 +111,10 @@ pub fn Archive.shelves(self, key: Key) -> List<Place> {
   places.keys()
 }
 
+pub fn Archive.shelves_of_all(self, keys: [Key]) -> List<Place?> {
+  Set.of(keys).keys().flat_map(key => @shelves(key)).map(place => some(place))
+}
+
 pub fn Archive.path(self, folder: Place?) -> Text {
   labels.path(@alphabet, @catalog.layout, folder)
 }

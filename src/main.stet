@@ -2,6 +2,7 @@ import cli
 import file_details
 import io
 import system
+import ./adding
 import ./alphabet { Alphabet }
 import ./archive { Archive }
 import ./balance { Limit }
@@ -9,6 +10,7 @@ import ./citations
 import ./filing
 import ./listing
 import ./mover
+import ./removing
 import ./renaming
 import ./report { Report, notice }
 import ./transfer
@@ -96,9 +98,9 @@ fn run(command: Command, edit report: Report) {
       settings.limit,
       edit report,
     )
-    :add(folder, files) => transfer.add(folder.path(), files.map(file => file.path()), edit report)
+    :add(folder, files) => adding.add(folder.path(), files.map(file => file.path()), edit report)
     :remove(folder, names, destination) =>
-      transfer.remove(folder.path(), names, destination.to.path(), edit report)
+      removing.remove(folder.path(), names, destination.to.path(), edit report)
     :rename(folder, name, title, merging) =>
       renaming.rename(folder.path(), name, title, merging.merge, edit report)
     :find(folder, name) => return print_folders(folder.path(), name)
