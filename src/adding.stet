@@ -69,7 +69,7 @@ fn move_in(
     home = archive.catalog.layout.home(arrival.key)
     folder = archive.path(home)
     path = inside(archive_path, join(folder, arrival.name))
-    if not move_scan(arrival.source, path, edit report) { continue }
+    if not move_scan(arrival.source, path, edit report).has_arrived { continue }
     scans.push(Scan { name: arrival.name, key: arrival.key, folder: home })
     paths.push(path)
     folders.add(folder)

@@ -37,7 +37,7 @@ pub fn remove(archive_path: Path, names: [Text], to: Path, edit report: Report) 
     }
 
     name = file_name(path)
-    if move_scan(inside(archive_path, path), inside(to, name), edit report) {
+    if move_scan(inside(archive_path, path), inside(to, name), edit report).has_arrived {
       moved.push(inside(to, name))
       gone.add(name)
     }

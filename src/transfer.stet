@@ -3,34 +3,39 @@ import file_details
 import io
 import ./report { Report }
 
-// Returns true if the scan is now at `to`, which never replaces a file. The caller syncs that name.
-pub fn move_scan(from: Path, to: Path, edit report: Report) -> Bool {
+// A scan that's only `copied` is in both places, as its original couldn't be deleted.
+pub table Move | has_arrived: Bool {
+  moved        | true
+  copied       | true
+  passed_over  | false
+}
+
+// Never replaces a file, and reports anything short of a move. The caller syncs the new name.
+pub fn move_scan(from: Path, to: Path, edit report: Report) -> Move {
   io.rename_new(from, to, durable: false) catch e {
-    if e.reason is :cross_device { return move_between_disks(from, to, edit report) }
-    report.problem("{from} can't be moved: {e.unquoted()}")
-    return false
+    if e.reason is not :cross_device {
+      return pass_over(from, "can't be moved: {e.unquoted()}", edit report)
+    }
+
+    return move_between_disks(from, to, edit report) catch cause {
+      pass_over(from, "can't be copied: {cause.unquoted()}", edit report)
+    }
   }
 
-  true
+  :moved
 }
+
+fn pass_over(scan: Path, why: Str, edit report: Report) -> Move {
+  report.problem("{scan} {why}")
+  :passed_over
+}
+
+const still_being_written = "isn't moved, as it's still being written"
 
 // A writer doesn't follow a copy, so a scan that's being written has to stay where it is.
-fn move_between_disks(from: Path, to: Path, edit report: Report) -> Bool {
-  has_moved = move_if_at_rest(from, to, edit report) catch e {
-    report.problem("{from} can't be copied: {e.unquoted()}")
-    return false
-  }
-
-  if not has_moved {
-    report.problem("{from} isn't moved, as it's still being written")
-  }
-
-  has_moved
-}
-
-fn move_if_at_rest(from: Path, to: Path, edit report: Report) -> Bool {
+fn move_between_disks(from: Path, to: Path, edit report: Report) -> Move {
   before = io.stat(from) else fail io.error(from, :missing)
-  if not is_at_rest(from, before) { return false }
+  if not is_at_rest(from, before) { return pass_over(from, still_being_written, edit report) }
   file_details.copy_new(from, to)
 
   // Nothing slow may come between this look and the deletion. If the look fails, the copy stays,
@@ -38,15 +43,15 @@ fn move_if_at_rest(from: Path, to: Path, edit report: Report) -> Bool {
   {
     if is_at_rest(from, before) {
       io.remove(from)
-      return true
+      return :moved
     }
   } catch e {
     report.problem("{from} was copied, but the original stays: {e.unquoted()}")
-    return true
+    return :copied
   }
 
   io.remove(to) catch e { report.problem("{to} is an unfinished copy: {e.unquoted()}") }
-  false
+  pass_over(from, still_being_written, edit report)
 }
 
 // Where Linux can't tell whether a file is open, its date has to be this far from now. That goes
