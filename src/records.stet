@@ -42,19 +42,29 @@ pub fn early_count(renames: [Rename]) -> Size {
   renames.partition_point(rename => rename.era() is :early)
 }
 
-// `pages` are those that get new names.
-pub fn Rename.of(from: Key, to: Key, title: Str, is_merge: Bool, pages: [Retitled]) -> Rename {
+// `pages` are those of both titles. Returns none if they all keep their names, since there's then
+// nothing to remember.
+pub fn Rename.of(from: Key, to: Key, title: Str, pages: [Retitled]) -> Rename? {
+  var old_fingerprints = List<u32>(), new_fingerprints = List<u32>()
+  var composed_fingerprints = List<u32>()
+  for page in pages {
+    if not page.is_renamed() { continue }
+    old_fingerprints.push(fingerprint(page.scan.name))
+    new_fingerprints.push(fingerprint(composed(page.new_name)))
+    whole = composed(page.scan.name)
+    if whole != page.scan.name { composed_fingerprints.push(fingerprint(whole)) }
+  }
+
+  if old_fingerprints.is_empty() { return none }
   Rename {
     from,
     to,
     title,
-    is_merge,
-    old_fingerprints: pages.map(page => fingerprint(page.scan.name)),
+    is_merge: scans.is_merge(pages, from),
+    old_fingerprints,
     knows_spreads: true,
-    new_fingerprints: pages.map(page => fingerprint(composed(page.new_name))),
-    composed_fingerprints: pages
-      .filter(page => composed(page.scan.name) != page.scan.name)
-      .map(page => fingerprint(composed(page.scan.name))),
+    new_fingerprints,
+    composed_fingerprints,
   }
 }
 

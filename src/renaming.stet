@@ -1,17 +1,19 @@
 // Gives a document another title. All is checked first, and then it's saved as one rearrangement.
 import system { raw_name_bytes }
 import unicode
+import ./alphabet { Key }
 import ./archive { Archive, is_hidden, is_scan_name }
 import ./citations
 import ./documents
 import ./filing
 import ./labels { join }
+import ./layout { Layout }
 import ./lookup
 import ./mover
 import ./plan { Stage }
 import ./records { Rename }
 import ./report { Report, notice }
-import ./scans { Retitled, Scan }
+import ./scans { Retitled, Scan, is_merge }
 import ./sight { Sight }
 import ./spellings { are_one_name, composed }
 import ./survey { Survey }
@@ -57,42 +59,25 @@ pub fn rename(path: Path, name: Str, title: Str, may_merge: Bool, edit report: R
   }
 
   var archive = filing.open(path, edit report)
-  from = lookup.document(archive, name) else {
-    var sight = Sight.of(archive)
-    for lead in citations.leads(archive, edit sight, name) { notice(lead.notice()) }
-    fail Refusal.no_document(name)
-  }
-
+  from = document_named(archive, name)
   check_title(archive, title)
   to = archive.alphabet.key(title)
 
   var survey = Survey.for_rename(archive, from, to, edit report)
   after = filing.choose_layout(archive, edit survey, [], edit report)
-  pages = survey.pages.map(scan => {
-    new_name = if scan.key == from { new_name_of(archive, scan.name, title) } else { scan.name }
-    Retitled { scan, new_name, new_key: to }
-  })
-
-  is_merge = pages.any(page => page.scan.key != from)
-  if is_merge and not may_merge { fail Refusal.namesake(title) }
-  check_names_differ(archive, pages)
-  check_spellings(archive, pages)
-
-  retitled = pages.filter(page => page.new_name != page.scan.name)
-  scans =
-    survey.scans + pages.filter(page => page.new_name == page.scan.name).map(page => page.scan)
-  before = archive.catalog.layout
-  stages = plan.stages(archive.alphabet, before, after, scans, survey.unread(before), retitled)
+  pages = with_new_names(archive, survey.pages, from, to, title)
+  check_pages(archive, pages, from, title, may_merge)
+  stages = stages_for(archive, survey, after, pages)
   check_paths_are_free(archive, stages)
+  mover.rearrange(edit archive, after, stages, edit report, Rename.of(from, to, title, pages))
+}
 
-  made = Rename.of(from, to, title, is_merge, retitled)
-  mover.rearrange(
-    edit archive,
-    after,
-    stages,
-    edit report,
-    if retitled.is_empty() { none } else { made },
-  )
+// Returns the document's key. A former name is refused, with a notice of what it has become.
+fn document_named(archive: Archive, name: Str) -> Key {
+  if lookup.document(archive, name) is some(key) { return key }
+  var sight = Sight.of(archive)
+  for lead in citations.leads(archive, edit sight, name) { notice(lead.notice()) }
+  fail Refusal.no_document(name)
 }
 
 fn check_title(archive: Archive, title: Str) {
@@ -102,6 +87,20 @@ fn check_title(archive: Archive, title: Str) {
   }
 
   if documents.ends_in_extension(title) { fail Refusal.has_extension(title) }
+}
+
+// The pages that already have the title keep their names.
+fn with_new_names(
+  archive: Archive,
+  pages: Set<Scan>,
+  from: Key,
+  to: Key,
+  title: Str,
+) -> List<Retitled> {
+  pages.map(scan => {
+    new_name = if scan.key == from { new_name_of(archive, scan.name, title) } else { scan.name }
+    Retitled { scan, new_name, new_key: to }
+  })
 }
 
 fn new_name_of(archive: Archive, name: Str, title: Str) -> Text {
@@ -121,6 +120,12 @@ fn new_name_of(archive: Archive, name: Str, title: Str) -> Text {
   }
 
   new_name
+}
+
+fn check_pages(archive: Archive, pages: [Retitled], from: Key, title: Str, may_merge: Bool) {
+  if is_merge(pages, from) and not may_merge { fail Refusal.namesake(title) }
+  check_names_differ(archive, pages)
+  check_spellings(archive, pages)
 }
 
 fn check_names_differ(archive: Archive, pages: [Retitled]) {
@@ -156,6 +161,14 @@ fn check_spellings(archive: Archive, pages: [Retitled]) {
 
 fn path_of(archive: Archive, scan: Scan) -> Text {
   archive.top.name_of(join(archive.path(scan.folder), scan.name))
+}
+
+// A page that keeps its name is filed like any other scan.
+fn stages_for(archive: Archive, survey: Survey, after: Layout, pages: [Retitled]) -> List<Stage> {
+  before = archive.catalog.layout
+  renamed = pages.filter(page => page.is_renamed())
+  scans = survey.scans + pages.filter(page => not page.is_renamed()).map(page => page.scan)
+  plan.stages(archive.alphabet, before, after, scans, survey.unread(before), renamed)
 }
 
 // A link or a folder may have a name that no scan has.

@@ -15,6 +15,11 @@ pub fn Scan.is_filed_in(self, folder: Place?) -> Bool { @folder == folder and fo
 // A scan that's to have another name, which makes it a page of the document with `new_key`.
 pub data Retitled { scan: Scan, new_name: Text, new_key: Key }
 
+pub fn Retitled.is_renamed(self) -> Bool { @new_name != @scan.name }
+
+// Returns true if the pages of a rename aren't all of the one document that it was asked for.
+pub fn is_merge(pages: [Retitled], from: Key) -> Bool { pages.any(page => page.scan.key != from) }
+
 // Gathers pages, which are given by their keys, into documents that are in order.
 pub fn documents_of(take keys: List<[u8]>) -> List<Document> {
   // All the pages with one key become one document, so no range can get just some of them.
