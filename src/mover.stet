@@ -2,6 +2,10 @@
 //
 // The catalog lists the steps before any is taken. A stage is crossed off only once its work is
 // durable, so the next run has just the first one to repeat.
+//
+// A rename goes in two legs. The first ends when the pages have their new names, and is taken back
+// if the disk refuses one. Any other rearrangement has just one leg. The way is cleared for each
+// leg just before the save that lets it begin.
 part taking_back
 
 import io
@@ -50,18 +54,69 @@ pub fn rearrange(
 
   from = archive.catalog.layout
   if stages.is_empty() and layout == from { return }
-  clear_the_way(archive.top, stages, edit report)
+  clear_the_way(archive.top, first_leg(stages), edit report)
   var catalog = Catalog { ..archive.catalog, layout, unfinished: Rearrangement { from, stages } }
   if take rename is some(made) { catalog.renames.push(made) }
   archive.save(catalog)
-  carry_out(edit archive, edit report)
+  if carry_out(edit archive, edit report) is some(refused) { fail refused }
 }
 
-// This comes before the steps are saved. After that, what is found at the end of a step may be the
-// work of a run that was interrupted. The stages after a rename wait until it can't be refused.
-fn clear_the_way(top: io.Folder, stages: [Stage], edit report: Report) {
-  for stage in stages {
-    if renames_scans(stage) { return }
+// Does what's left of the archive's rearrangement, if it has one. If that's a rename that the disk
+// refuses, it's taken back, and the caller can go on with its own work.
+pub fn finish(edit archive: Archive, edit report: Report) {
+  if carry_out(edit archive, edit report) is some(refused) { notice("{refused}") }
+}
+
+// Leaves no stage unfinished. Returns the refusal if a rename had to be taken back.
+fn carry_out(edit archive: Archive, edit report: Report) -> NameRefused? {
+  refused = rename_or_take_back(edit archive, edit report)
+  while archive.catalog.unfinished is some(work) {
+    if work.stages.first() is some(stage) { do_stage(archive.top, stage, edit report) }
+    cross_off_stage(edit archive)
+  }
+
+  refused
+}
+
+// Does a rename's first leg, if that's still to be done. The stages that are then left are its
+// second leg, or after a refusal, those that drop the folders which were made for it.
+fn rename_or_take_back(edit archive: Archive, edit report: Report) -> NameRefused? {
+  while archive.catalog.unfinished is some(work) and work.stages.any(renames_scans) {
+    do_stage(archive.top, work.stages[0], edit report) catch io.Error(cause) {
+      if not is_refusal(cause) { fail cause }
+      take_back(edit archive, edit report)
+      return NameRefused { cause }
+    }
+
+    is_end_of_leg = renames_scans(work.stages[0])
+    if is_end_of_leg { clear_the_way(archive.top, work.stages[1..], edit report) }
+    cross_off_stage(edit archive)
+  }
+
+  none
+}
+
+fn first_leg(stages: [Stage]) -> [Stage] {
+  if stages.find_where(renames_scans) is some(at) { stages[..at + 1] } else { stages }
+}
+
+fn renames_scans(stage: Stage) -> Bool { stage.any(step => step is :rename_scan(_, _, _, _)) }
+
+fn cross_off_stage(edit archive: Archive) {
+  unfinished: Rearrangement? = if archive.catalog.unfinished is some(work)
+      and work.stages.size > 1 {
+    Rearrangement { from: work.from, stages: work.stages[1..] }
+  } else {
+    none
+  }
+
+  archive.save(Catalog { ..archive.catalog, unfinished })
+}
+
+// This has to come before the leg begins. After that, what is found at the end of a step may be the
+// work of a run that was interrupted.
+fn clear_the_way(top: io.Folder, leg: [Stage], edit report: Report) {
+  for stage in leg {
     var arriving = Map<Text, List<Text>>()
     for step in stage {
       match step {
@@ -95,39 +150,6 @@ fn set_aside_namesakes(top: io.Folder, folder: Str, names: [Text], edit report: 
     )
   }
 }
-
-// Does what's left of the archive's rearrangement, if it has one. If that's a rename that the disk
-// refuses, it's taken back, and the caller can go on with its own work.
-pub fn finish(edit archive: Archive, edit report: Report) {
-  carry_out(edit archive, edit report) catch NameRefused(refused) { notice("{refused}") }
-}
-
-fn carry_out(edit archive: Archive, edit report: Report) {
-  while archive.catalog.unfinished is some(unfinished) {
-    if unfinished.stages.first() is some(stage) {
-      do_stage(archive.top, stage, edit report) catch io.Error(cause) {
-        if not (is_refusal(cause) and unfinished.stages.any(renames_scans)) { fail cause }
-        take_back(edit archive, unfinished, edit report)
-        carry_out(edit archive, edit report)
-        fail NameRefused { cause }
-      }
-
-      if renames_scans(stage) {
-        clear_the_way(archive.top, unfinished.stages[1..], edit report)
-      }
-    }
-
-    rest: Rearrangement? = if unfinished.stages.size > 1 {
-      Rearrangement { from: unfinished.from, stages: unfinished.stages[1..] }
-    } else {
-      none
-    }
-
-    archive.save(Catalog { ..archive.catalog, unfinished: rest })
-  }
-}
-
-fn renames_scans(stage: Stage) -> Bool { stage.any(step => step is :rename_scan(_, _, _, _)) }
 
 fn do_stage(top: io.Folder, stage: Stage, edit report: Report) {
   // A step that an earlier run took may not be durable, so its folders are synced too.

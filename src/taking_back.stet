@@ -19,7 +19,8 @@ fn is_refusal(error: io.Error) -> Bool {
 
 // Folders are made before pages are renamed, and all else comes after. So this leaves only those
 // folders to be dropped.
-fn take_back(edit archive: Archive, work: Rearrangement, edit report: Report) {
+fn take_back(edit archive: Archive, edit report: Report) {
+  work = archive.catalog.unfinished else panic("the rename is still listed")
   var steps_back = Stage()
   for stage in work.stages {
     for step in stage {
