@@ -125,9 +125,13 @@ pub fn Archive.label(self, place: Place) -> Text {
 
 // `name` may be any text, even one that no file could have.
 pub fn Archive.has_scan(self, folder: Str, name: Str) -> Bool {
-  if not is_scan_name(name) { return false }
-  found = @top.stat(labels.join(folder, name)) catch io.Error { reason: :invalid, .. } { none }
-  found?.kind == :file
+  is_scan_name(name) and stat_unless_invalid(@top, labels.join(folder, name))?.kind == :file
+}
+
+// Some disks refuse even to look for a name that they don't allow. No file has such a name, so this
+// returns none for it.
+pub fn stat_unless_invalid(top: io.Folder, path: Str) -> io.Stat? {
+  top.stat(path) catch io.Error { reason: :invalid, .. } { none }
 }
 
 pub type ScanName = Text where is_scan_name(it)

@@ -10,7 +10,7 @@ part taking_back
 
 import io
 import unix { FileInfo }
-import ./archive { Archive, is_hidden, is_scan }
+import ./archive { Archive, is_hidden, is_scan, stat_unless_invalid }
 import ./catalog { Catalog, Rearrangement }
 import ./labels { join, parent }
 import ./layout { Layout }
@@ -216,12 +216,10 @@ fn move_names(source: io.Folder, target: io.Folder, names: [Text], edit report: 
       // A scan that's missing has been moved by an earlier run, or taken away by hand.
       if e.reason is :missing { continue }
       if e.reason is not :exists { fail e }
-      if not is_spare_name(source, target, name, name) {
+      if not finish_half_move(source, target, name, name) {
         report.problem("{source.name_of(name)} stays where it is, as {target.name_of(name)} exists")
         continue
       }
-
-      source.remove(name, durable: false)
     }
 
     report.scans_moved += 1
@@ -233,26 +231,26 @@ fn rename_scan(top: io.Folder, from: Str, to: Str, name: Str, new_name: Str, edi
   (path, new_path) = (join(from, name), join(to, new_name))
 
   // A scan that's missing has been renamed by an earlier run, or taken away by hand.
-  if find_in(top, path) is none { return }
+  if stat_unless_invalid(top, path) is none { return }
   restore_if_missing(top, to)
   top.rename_new(path, new_path, durable: false) catch e {
     if e.reason is not :exists { fail top.error(new_path, e.reason) }
-    if not is_spare_name(top, top, path, new_path) {
+    if not finish_half_move(top, top, path, new_path) {
       fail NameInTheWay { path: top.name_of(new_path), page: top.name_of(path) }
     }
-
-    top.remove(path, durable: false)
   }
 
   report.renamed.push((name, new_name))
 }
 
-// Some disks refuse even to look for a name that they don't allow.
-fn find_in(top: io.Folder, path: Str) -> io.Stat? {
-  top.stat(path) catch io.Error { reason: :invalid, .. } { none }
+// A power cut can leave a move half done, with one file under both names. Returns false, and
+// changes nothing, if it's another file that has the new name.
+fn finish_half_move(source: io.Folder, target: io.Folder, name: Str, new_name: Str) -> Bool {
+  if not is_spare_name(source, target, name, new_name) { return false }
+  source.remove(name, durable: false)
+  true
 }
 
-// A power cut can leave a move half done, with one file under both names.
 pub fn is_spare_name(source: io.Folder, target: io.Folder, name: Str, new_name: Str) -> Bool {
   (some(spare), some(kept)) = (source.stat(name), target.stat(new_name)) else return false
   spare.is_same_file(kept)

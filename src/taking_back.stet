@@ -46,7 +46,7 @@ fn drops_of_new_folders(archive: Archive, work: Rearrangement) -> List<Stage> {
     level.filter_map(path => {
       paths = lookup.earlier_paths(path, moves)
       first = paths[paths.size - 1]
-      is_new = not old_paths.has(first) and find_in(archive.top, first)?.kind == :folder
+      is_new = not old_paths.has(first) and stat_unless_invalid(archive.top, first)?.kind == :folder
       if is_new { some(Step.drop_folder(first)) } else { none }
     })
   })
