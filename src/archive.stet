@@ -115,6 +115,14 @@ pub fn Archive.shelves_of_all(self, keys: [Key]) -> List<Place?> {
   Set.of(keys).keys().flat_map(key => @shelves(key)).map(place => some(place))
 }
 
+// Returns those of its document's shelves on which a scan of this name counts as filed: its home,
+// and for a spread, the one that it had as a document of its own. On any other it's misfiled.
+pub fn Archive.filing_places(self, name: Str) -> List<Place> {
+  var places: List<Place> = [@catalog.layout.home(@key(name))]
+  places.push_unique(@catalog.layout.home(@early_key(name)))
+  places
+}
+
 pub fn Archive.path(self, folder: Place?) -> Text {
   labels.path(@alphabet, @catalog.layout, folder)
 }

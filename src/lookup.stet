@@ -53,17 +53,8 @@ pub fn find(archive: Archive, edit sight: Sight, name: Str) -> Answer {
   }
 
   key = archive.key(name)
-  folders = folders_to_search(archive, key)
-  for at, folder in folders {
-    invariant every done in folders[..at] { Sight.has_scan(_, _, done, name) returned false }
-
-    if sight.has_scan(archive, folder, name) { return :found([folder]) }
-  }
-
-  for at, folder in folders {
-    invariant every done in folders[..at] { Sight.has_spelling(_, _, done, name) returned false }
-
-    if sight.has_spelling(archive, folder, name) { return :found([folder]) }
+  if search(archive, edit sight, folders_to_search(archive, key), name) is some(seen) {
+    return :found([seen.folder])
   }
 
   // A document's own title may end with what looks like an extension or a page number.
@@ -76,18 +67,72 @@ pub fn find(archive: Archive, edit sight: Sight, name: Str) -> Answer {
   :belongs_in(present_home(archive, key))
 }
 
-// Returns the key of the document that `find` finds by this name, if it finds one.
+// Returns the key of the document that `find` finds by this name, if it finds one. All spellings of
+// a name have one key, so unlike `find`, it stops at the first folder that has any.
 pub fn document(archive: Archive, name: Str) -> Key? {
   var sight = Sight.of(archive)
   key = archive.key(name)
   for folder in folders_to_search(archive, key) {
-    if sight.has_scan(archive, folder, name) or sight.has_spelling(archive, folder, name) {
-      return key
-    }
+    if search(archive, edit sight, [folder], name) is not none { return key }
   }
 
   title = archive.alphabet.key(name)
   if folders_of(archive, edit sight, title).is_empty() { none } else { title }
+}
+
+// Returns the path of the filed scan with this very name, or else those of its other spellings.
+// Unlike `find`, it passes over a scan that's loose or misfiled, and it gathers the other spellings
+// from each folder, so that `remove` can refuse to guess between them.
+pub fn filed_paths(archive: Archive, edit sight: Sight, name: Str) -> List<Text> {
+  var others = List<Text>()
+  for place in archive.filing_places(name) {
+    seen = search(archive, edit sight, [archive.path(place)], name) else continue
+    if seen.is_exact { return [labels.join(seen.folder, name)] }
+
+    // The sight reads each folder once, and a scan may have been taken away since.
+    for spelling in sight.spellings_of(archive, seen.folder, name) {
+      if archive.has_scan(seen.folder, spelling) { others.push(labels.join(seen.folder, spelling)) }
+    }
+  }
+
+  others
+}
+
+// It `is_exact` if the scan is spelled just as it was asked for.
+data Sighting { folder: Text, is_exact: Bool }
+
+// Says which of the folders has the scan of this name. The exact spelling wins wherever it is, and
+// is found without reading a folder.
+fn search(archive: Archive, edit sight: Sight, folders: [Text], name: Str) -> Sighting? {
+  claim if succeeds and result is some(seen) {
+    if seen.is_exact {
+      Sight.has_scan(_, _, seen.folder, name) returned true
+    } else {
+      Sight.has_spelling(_, _, seen.folder, name) returned true
+    }
+  }
+
+  claim if succeeds and result?.is_exact != true {
+    every folder in folders { Sight.has_scan(_, _, folder, name) returned false }
+  }
+
+  claim if succeeds and result is none {
+    every folder in folders { Sight.has_spelling(_, _, folder, name) returned false }
+  }
+
+  for at, folder in folders {
+    invariant every done in folders[..at] { Sight.has_scan(_, _, done, name) returned false }
+
+    if sight.has_scan(archive, folder, name) { return Sighting { folder, is_exact: true } }
+  }
+
+  for at, folder in folders {
+    invariant every done in folders[..at] { Sight.has_spelling(_, _, done, name) returned false }
+
+    if sight.has_spelling(archive, folder, name) { return Sighting { folder, is_exact: false } }
+  }
+
+  none
 }
 
 // Returns the folders that have a page of the document.

@@ -2,7 +2,8 @@
 import io
 import ./archive { Archive }
 import ./filing
-import ./labels { file_name, join }
+import ./labels { file_name }
+import ./lookup
 import ./report { Report }
 import ./sight { Sight }
 import ./transfer { inside, move_scan, sync_scans }
@@ -24,7 +25,7 @@ pub fn remove(archive_path: Path, names: [Text], to: Path, edit report: Report) 
   var sight = Sight.of(archive), gone = Set<Text>()
   for asked in names {
     // A scan that's named twice mustn't take another spelling of its name along.
-    found = if gone.has(asked) { [] } else { filed_as(archive, edit sight, asked) }
+    found = if gone.has(asked) { [] } else { lookup.filed_paths(archive, edit sight, asked) }
     [path] = found else {
       report.problem(
         if found.is_empty() {
@@ -48,21 +49,6 @@ pub fn remove(archive_path: Path, names: [Text], to: Path, edit report: Report) 
   archive.top.sync_all(Set.of(folders).map(folder => archive.path(folder)))
   report.removed = moved.size
   filing.tidy_folders(edit archive, folders, edit report)
-}
-
-// Returns the path of the scan with this very name, or else those of its other spellings. A spread
-// may still be where it was filed as a document of its own.
-fn filed_as(archive: Archive, edit sight: Sight, name: Str) -> List<Text> {
-  var others = Set<Text>()
-  for key in [archive.key(name), archive.early_key(name)] {
-    folder = archive.path(archive.catalog.layout.home(key))
-    if archive.has_scan(folder, name) { return [join(folder, name)] }
-    for spelling in sight.spellings_of(archive, folder, name) {
-      if archive.has_scan(folder, spelling) { others.add(join(folder, spelling)) }
-    }
-  }
-
-  others.keys()
 }
 
 // Returns true if what's put in the folder would be filed again, or be moved along with a range.
