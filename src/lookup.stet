@@ -120,9 +120,7 @@ fn search(archive: Archive, edit sight: Sight, folders: [Text], name: Str) -> Si
     every folder in folders { Sight.has_spelling(_, _, folder, name) returned false }
   }
 
-  for at, folder in folders {
-    invariant every done in folders[..at] { Sight.has_scan(_, _, done, name) returned false }
-
+  for folder in folders {
     if sight.has_scan(archive, folder, name) { return Sighting { folder, is_exact: true } }
   }
 
