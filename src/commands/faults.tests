@@ -4,14 +4,14 @@ import server/scenarios { check_concurrent, main_host, power_loss, run_command }
 import ../documents { title }
 import ../labels { file_name, parent }
 import ../helpers/actions { Action, LimitUpTo6, prepare_init, start_lumpy }
-import ../helpers/early { EarlyArchive }
+import ../helpers/early { EarlyArchive, EarlyScan }
 import ../helpers/names { Name }
 import ../helpers/samples { icelandic }
 import ../helpers/scenes {
   catalog_bytes, files, init_command, on_machine, paths_holding, put, read_catalog, read_tree,
   run_ok, start_archive,
 }
-import ../helpers/visitor { Holdings }
+import ../helpers/visitor { Holdings, follow_labels }
 
 table Work     | limit: Int | filed: Str          | loose: Str           | command: Str {
   first_filing | 2          | ""                  | "A B D_p1 D_p2 E F"  | "init"
@@ -206,7 +206,19 @@ fn folders_found(name: Str) -> Set<Text> {
 }
 
 // `names` has each page's old name and its new one. `others` are the pages that it's merged with.
-data Renaming { title: Text, new_title: Text, names: List<(Text, Text)>, others: List<Text> }
+// `bystanders` are the scans of other books, if the archive is an early one.
+data Renaming {
+  title: Text,
+  new_title: Text,
+  names: List<(Text, Text)>,
+  others: List<Text>,
+  bystanders: List<EarlyScan> = [],
+}
+
+fn Renaming.is_another_book_parted(self) -> Bool {
+  tree = read_tree()
+  @bystanders.any(scan => not tree.ids.has("{follow_labels(tree, scan.book)}/{scan.name()}"))
+}
 
 fn has_begun() -> Bool { read_catalog().renames.size == 1 }
 
@@ -256,6 +268,14 @@ fn Renaming.survives_faults(self) {
   }
 
   expect folders_holding(new_names.keys() + @others).size == 1
+
+  // A rename only has to gather its own book.
+  if @is_another_book_parted() {
+    _ = run_ok("tidy arc")
+    expect not @is_another_book_parted()
+    @expect_found()
+  }
+
   expect run_ok("tidy arc") == "Moved 0 scans and 0 folders.\n"
 }
 
@@ -304,21 +324,29 @@ test "a rename or a merge is all or nothing in an archive with several levels" (
   })
 }
 
+fn early_rename_survives_faults(seed: Int) {
+  var rng = random.new(seed)
+  early = EarlyArchive.draw(edit rng, 10)
+  _ = early.create()
+  pages = early.scans.filter(scan => scan.book == "jón")
+  if pages.is_empty() { return }
+  Renaming {
+    title: "jón",
+    new_title: "Saga",
+    names: pages.map(scan => (scan.name(), "Saga{scan.kept()}")),
+    others: [],
+    bystanders: early.scans.filter(scan => scan.book != "jón"),
+  }.survives_faults()
+}
+
 test "a rename is all or nothing for a book whose spreads were filed as documents" (seed: Int)
     with scenarios {
-  on_machine(() => {
-    var rng = random.new(seed)
-    early = EarlyArchive.draw(edit rng, 10)
-    _ = early.create()
-    pages = early.scans.filter(scan => scan.book == "jón")
-    if pages.is_empty() { return }
-    Renaming {
-      title: "jón",
-      new_title: "Saga",
-      names: pages.map(scan => (scan.name(), "Saga{scan.kept()}")),
-      others: [],
-    }.survives_faults()
-  })
+  on_machine(() => early_rename_survives_faults(seed))
+}
+
+// In this archive a spread of Örn is parted from its book too, in a folder that isn't read.
+test "a rename is all or nothing while another book stays parted" with scenarios {
+  on_machine(() => early_rename_survives_faults(5_000_000))
 }
 
 table Racer      | command: Str {
